@@ -1,0 +1,18 @@
+# Notes
+
+## Open questions
+SPEC.md gives no tariff and no record formats, so these were decided here. Each changes what an airline pays.
+
+1. **Which visit pays for a transferring bag?** It's scanned on two aircraft, and the library sees one visit at a time. So the flight that takes the bag away pays, and the flight that brought it doesn't. That relies on the baggage hall: a bag with no inbound scan marked `transfer` is billed to the inbound flight as local, and a bag that's offloaded has to be left out of that departure's scans.
+2. **Is time under tow parking?** Here it is. One clock runs from the first on-blocks to the last off-blocks, at one rate for all stands.
+3. **Which minimums are meant?** Here, a minimum weight, and a minimum runway charge for each landing and each take-off. They come before rebates, so a rebate can bring a charge below its minimum.
+4. **May rebates be combined?** Here they may, until the charges that they apply to are used up.
+5. **Are VAT, passenger tax or night surcharges wanted?** SPEC.md names none of them, so none is billed.
+
+## Rules that must always hold
+1. A transferring bag is billed once, however often it's scanned.
+2. Towing between stands never restarts free parking.
+3. A rebate never exceeds the charges that it applies to, so the airport never pays an airline for a visit.
+4. An aircraft without noise figures takes the tariff's default class. One with figures takes the quietest class that they qualify for.
+5. Every amount follows from the basis that's shown beside it, and the total is the sum of those amounts, to the cent.
+6. Records that contradict each other are refused, and never billed by a guess.
