@@ -1,0 +1,18 @@
+{
+  "reference": "2027-000412",
+  "airline": "KL",
+  "aircraft": {
+    "registration": "PH-BXA",
+    "max_takeoff_kg": 73708
+  },
+  "arrival": {
+    "number": "KL1142",
+    "airport": "OSL",
+    "runway_time": "2027-04-06T08:05:00+02:00"
+  },
+  "departure": {
+    "number": "KL1953",
+    "airport": "TLL",
+    "runway_time": "2027-04-06T15:20:00+02:00"
+  }
+}

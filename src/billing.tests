@@ -1,0 +1,20 @@
+import ./money
+import ./samples { sample_tariff, sample_visit }
+
+test "arrival and departure are priced separately" {
+  billed = bill(sample_tariff(), sample_visit())
+  expect billed.arrival.runway.charges[0].amount == 303.40
+  expect billed.departure.runway.charges[0].amount == 388.50
+}
+
+test "a take-off has to come after the landing" {
+  var records = sample_visit()
+  records.departure.runway_time = records.arrival.runway_time - each(0s, 1h)
+  expect bill(sample_tariff(), records) fails visit.Contradiction.departs_before_arrival
+}
+
+test "an amount that doesn't fit is refused" {
+  var prices = sample_tariff()
+  prices.arrival.per_tonne = 90_000_000_000_000_000
+  expect bill(prices, sample_visit()) fails money.TooLarge {}
+}

@@ -1,0 +1,61 @@
+// An invoice, whose types keep every total equal to the lines that it covers.
+import ./lines { Line }
+import ./money { Euro }
+import ./visit { AirlineCode, AirportCode, Name }
+
+pub spec fn cents_in(items: [Line]) -> Int { items.sum(line => line.amount.units) }
+
+// The charges of one kind, such as a flight's runway charges.
+pub type Section { pub readonly charges: List<Line>, pub readonly total: Euro }
+  claim @total.units == cents_in(@charges)
+  claim @total >= 0
+
+pub fn Section.new(take charges: List<Line>) -> Section {
+  proved require cents_in(charges) >= 0
+
+  claim if succeeds { result.charges == old charges }
+
+  var total: Euro = 0
+  for at, line in charges {
+    invariant total.units == cents_in(charges[..at])
+
+    total = money.add(total, line.amount)
+  }
+
+  Section { charges, total }
+}
+
+// The charges for the arrival, or for the departure.
+pub type FlightBill {
+  pub readonly number: Name,
+  pub readonly airport: AirportCode,
+  pub readonly runway: Section,
+  pub readonly total: Euro,
+}
+  claim @total == @runway.total
+
+pub fn FlightBill.new(flight: visit.Flight, take runway: Section) -> FlightBill {
+  total = runway.total
+  FlightBill { number: flight.number, airport: flight.airport, runway, total }
+}
+
+pub data Heading { reference: Name, airline: AirlineCode, registration: Name, tariff: Name }
+
+pub type Invoice {
+  pub readonly heading: Heading,
+  pub readonly arrival: FlightBill,
+  pub readonly departure: FlightBill,
+  pub readonly total: Euro,
+}
+  claim @total.units == @arrival.total.units + @departure.total.units
+  // The airport never pays an airline for a visit.
+  claim @total >= 0
+
+pub fn Invoice.new(
+  take heading: Heading,
+  take arrival: FlightBill,
+  take departure: FlightBill,
+) -> Invoice {
+  total = money.add(arrival.total, departure.total)
+  Invoice { heading, arrival, departure, total }
+}

@@ -1,0 +1,61 @@
+// These tests run the real command on a simulated machine.
+import server/scenarios { CommandResult, run_command, write_file }
+import ./samples { invoice_text, tariff_json, visit_json }
+
+fn with_tool(scene: fn()) {
+  files = [("tariff.json", tariff_json), ("visit.json", visit_json)]
+  scenarios.run(main, autostart: false, files: files.map(x => (x.0, x.1.bytes)), scene)
+}
+
+// Bills the sample after replacing some text in one of its files.
+fn run_edited(file: Str, before: Str, after: Str) -> CommandResult {
+  original = if file == "tariff.json" { tariff_json } else { visit_json }
+  expect original.contains(before)
+  write_file(file, original.replace(before, after))
+  outcome = run_command("tariff.json visit.json")
+  write_file(file, original)
+  outcome
+}
+
+fn expect_invalid(what: Str, before: Str, after: Str, message: Str) {
+  expect run_edited("{what}.json", before, after)
+    == CommandResult { exit_code: 1, stderr: "turnaround: invalid {what}: {message}\n" }
+}
+
+test "the sample's invoice" with scenarios {
+  with_tool(() => {
+    expect run_command("tariff.json visit.json") == CommandResult { stdout: invoice_text }
+  })
+}
+
+test "a wrong command line or a missing file exits with 2" with scenarios {
+  with_tool(() => {
+    expect run_command("tariff.json").exit_code == 2
+    expect run_command("tariff.json x")
+      == CommandResult { exit_code: 2, stderr: "turnaround: \"x\": no such file or folder\n" }
+  })
+}
+
+test "a wrong value is refused by name" with scenarios {
+  with_tool(() => {
+    expect_invalid("tariff", "4.10", "-4.10", `"arrival.per_tonne": can't be negative`)
+    expect_invalid("visit", "73708", "0", `"aircraft.max_takeoff_kg": must be at least 1`)
+    expect_invalid("visit", `"KL"`, `"kl"`, `"airline": must be an IATA airline code, such as KL`)
+  })
+}
+
+test "records that disagree get no invoice" with scenarios {
+  with_tool(() => {
+    expect run_edited("visit.json", "T15:20", "T07:20") == CommandResult {
+      exit_code: 1,
+      stderr: "turnaround: can't bill this visit: the take-off isn't after the landing\n",
+    }
+  })
+}
+
+test "a name can't forge a line of the invoice" with scenarios {
+  with_tool(() => {
+    printed = run_edited("visit.json", "KL1142", `KL1142\nTotal 0.00`).stdout
+    expect printed.lines().count(line => line.starts_with("Total")) == 1
+  })
+}

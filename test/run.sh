@@ -1,0 +1,13 @@
+#!/bin/sh
+# Runs the built program, $PROGRAM, on the files in examples/.
+set -eu
+examples=$(dirname "$0")/../examples
+
+"$PROGRAM" "$examples/tariff.json" "$examples/visit.json" > invoice.txt
+diff "$examples/invoice.txt" invoice.txt
+
+# An invoice that couldn't be written mustn't look like a success.
+code=0
+"$PROGRAM" "$examples/tariff.json" "$examples/visit.json" > /dev/full 2> errors || code=$?
+test "$code" = 3
+grep -q 'the invoice is incomplete' errors
