@@ -1,16 +1,19 @@
 Invoice   2027-000412
 Airline   KL
 Aircraft  PH-BXA
+Noise     class C (cumulative margin 13.4 EPNdB)
 Tariff    Polderveld Airport 2027
 
 Charge      Basis                                 EUR
 
 Arrival     KL1142 from OSL
   Weight    74 t x 4.10 (certified 73,708 kg)  303.40
-  Subtotal                                     303.40
+  Noise     class C: 12.5% of 303.40            37.93
+  Subtotal                                     341.33
 
 Departure   KL1953 to TLL
   Weight    74 t x 5.25 (certified 73,708 kg)  388.50
-  Subtotal                                     388.50
+  Noise     class C: 12.5% of 388.50            48.56
+  Subtotal                                     437.06
 
-Total                                          691.90
+Total                                          778.39

@@ -1,5 +1,14 @@
 {
   "name": "Polderveld Airport 2027",
+  "noise": {
+    "classes": [
+      { "name": "A", "min_margin": 20.0, "percent": -20 },
+      { "name": "B", "min_margin": 15.0, "percent": 0 },
+      { "name": "C", "min_margin": 10.0, "percent": 12.5 },
+      { "name": "D", "percent": 60 }
+    ],
+    "default_class": "D"
+  },
   "arrival": {
     "per_tonne": 4.10
   },

@@ -3,7 +3,12 @@
   "airline": "KL",
   "aircraft": {
     "registration": "PH-BXA",
-    "max_takeoff_kg": 73708
+    "max_takeoff_kg": 73708,
+    "noise": {
+      "lateral": { "level": 93.8, "limit": 96.8 },
+      "flyover": { "level": 85.2, "limit": 91.5 },
+      "approach": { "level": 96.4, "limit": 100.5 }
+    }
   },
   "arrival": {
     "number": "KL1142",

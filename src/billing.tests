@@ -1,4 +1,5 @@
 import ./money
+import ./printing
 import ./samples { sample_tariff, sample_visit }
 
 test "arrival and departure are priced separately" {
@@ -17,4 +18,13 @@ test "an amount that doesn't fit is refused" {
   var prices = sample_tariff()
   prices.arrival.per_tonne = 90_000_000_000_000_000
   expect bill(prices, sample_visit()) fails money.TooLarge {}
+}
+
+test "an aircraft without noise figures pays the default class's surcharge on both flights" {
+  var records = sample_visit()
+  records.aircraft.noise = none
+  billed = bill(sample_tariff(), records)
+  expect billed.arrival.runway.total == 485.44
+  expect billed.departure.runway.total == 621.60
+  expect printing.to_text(billed).contains("class D (the default: no noise figures)")
 }

@@ -1,6 +1,7 @@
 // An invoice, whose types keep every total equal to the lines that it covers.
 import ./lines { Line }
 import ./money { Euro }
+import ./noise { Rating }
 import ./visit { AirlineCode, AirportCode, Name }
 
 pub spec fn cents_in(items: [Line]) -> Int { items.sum(line => line.amount.units) }
@@ -39,7 +40,13 @@ pub fn FlightBill.new(flight: visit.Flight, take runway: Section) -> FlightBill 
   FlightBill { number: flight.number, airport: flight.airport, runway, total }
 }
 
-pub data Heading { reference: Name, airline: AirlineCode, registration: Name, tariff: Name }
+pub data Heading {
+  reference: Name,
+  airline: AirlineCode,
+  registration: Name,
+  tariff: Name,
+  noise: Rating,
+}
 
 pub type Invoice {
   pub readonly heading: Heading,
@@ -56,6 +63,8 @@ pub fn Invoice.new(
   take arrival: FlightBill,
   take departure: FlightBill,
 ) -> Invoice {
+  claim if succeeds { result.heading == old heading }
+
   total = money.add(arrival.total, departure.total)
   Invoice { heading, arrival, departure, total }
 }

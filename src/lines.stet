@@ -1,16 +1,18 @@
 // The lines of an invoice. A line's amount can only be worked out from its basis, so the two can't
 // disagree.
-import ./money { Count, Euro, Price }
-import ./visit { Kilograms }
+import ./money { Count, Euro, Percent, Price }
+import ./visit { Kilograms, Name }
 
-pub type Basis = | weight(Weight)
+pub type Basis = weight(Weight) | noise(Noise)
 
 pub data Weight { max_takeoff_kg: Kilograms, tonnes: Count, per_tonne: Price }
+pub data Noise { class: Name, percent: Percent, weight_charge: Price }
 
 // What an airline gets when it checks a line by hand.
 pub spec fn cents_for(basis: Basis) -> Int {
   match basis {
     :weight(weight) => weight.tonnes * weight.per_tonne.units
+    :noise(noise) => money.cents_in_share(noise.weight_charge, noise.percent)
   }
 }
 
@@ -23,6 +25,7 @@ pub fn Line.new(take basis: Basis) -> Line {
 
   amount: Euro = match basis {
     :weight(weight) => money.times(weight.per_tonne, weight.tonnes)
+    :noise(noise) => money.share(noise.weight_charge, noise.percent)
   }
 
   Line { basis, amount }

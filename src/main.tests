@@ -59,3 +59,32 @@ test "a name can't forge a line of the invoice" with scenarios {
     expect printed.lines().count(line => line.starts_with("Total")) == 1
   })
 }
+
+test "noise classes have to give every aircraft exactly one class" with scenarios {
+  with_tool(() => {
+    classes = `"noise.classes"`
+    expect_invalid("tariff", "15.0", "20.0", "{classes}: must be in order of falling min_margin")
+    expect_invalid("tariff", `"B"`, `"A"`, "{classes}: can't use a name twice")
+    expect_invalid(
+      "tariff",
+      `"percent": 60`,
+      `"min_margin": 0, "percent": 60`,
+      "{classes}: must end with a class that has no min_margin",
+    )
+    expect_invalid(
+      "tariff",
+      `"default_class": "D"`,
+      `"default_class": "E"`,
+      `"noise": default_class must name one of the classes`,
+    )
+  })
+}
+
+test "doubtful noise figures are refused, and not taken for missing ones" with scenarios {
+  with_tool(() => {
+    level = `"aircraft.noise.lateral.level"`
+    expect_invalid("visit", "93.8", each("0", "938"), "{level}: must be above 0 and below 200")
+    expect run_edited("visit.json", `"noise"`, `"noize"`).exit_code == 1
+    expect run_edited("visit.json", `"level": 93.8, `, "").exit_code == 1
+  })
+}

@@ -3,6 +3,7 @@
 pub type Euro = Decimal(2)
 pub type Price = Euro where it >= 0, "can't be negative"
 pub type Count = Int where it >= 0, "can't be negative"
+pub type Percent = Decimal(2)
 
 // An amount doesn't fit in 64 bits of cents, which only a mistake in the input can cause.
 pub data TooLarge {}
@@ -27,6 +28,22 @@ pub fn times(price: Price, count: Count) -> Price {
   Euro.units(price.units.checked_mul(count) else fail TooLarge {})
 }
 
+// Rounds to the nearest cent, and half a cent away from zero.
+pub spec fn cents_in_share(price: Price, percent: Percent) -> Int {
+  exact = price.units * percent.units
+  if exact >= 0 { (exact + 5000) / 10_000 } else { -((5000 - exact) / 10_000) }
+}
+
+pub fn share(price: Price, percent: Percent) -> Euro {
+  claim succeeds == fits(cents_in_share(price, percent))
+  claim if succeeds { result.units == cents_in_share(price, percent) }
+
+  price.mul_div(percent.units, 10_000, :half_up) else fail TooLarge {}
+}
+
+expect share(0.05, 10) == 0.01
+expect share(0.05, -10) == -0.01
+expect share(0.04, 10) == 0
 expect times(7.35, 79) == 580.65
 expect times(0.02, Int.max_value()) fails TooLarge {}
 expect add(Euro.units(Int.max_value()), 0.01) fails TooLarge {}

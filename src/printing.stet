@@ -2,14 +2,16 @@
 import unicode
 import ./invoice { FlightBill, Invoice, Section }
 import ./lines { Basis }
-import ./money { Euro }
+import ./money { Euro, Percent }
+import ./noise { Rating }
 
 pub fn to_text(bill: Invoice) -> Text {
   heading = bill.heading
-  var top: List<List<Text>> = [
+  top: List<List<Text>> = [
     ["Invoice", heading.reference],
     ["Airline", heading.airline],
     ["Aircraft", heading.registration],
+    ["Noise", explain_rating(heading.noise)],
     ["Tariff", heading.tariff],
   ]
 
@@ -21,6 +23,11 @@ pub fn to_text(bill: Invoice) -> Text {
 
   // The tables also replace any control characters in the names.
   unicode.format_table(top, []) + "\n" + unicode.format_table(rows, [:left, :left, :right])
+}
+
+fn explain_rating(rating: Rating) -> Text {
+  margin = rating.margin else return "class {rating.class.name} (the default: no noise figures)"
+  "class {rating.class.name} (cumulative margin {margin} EPNdB)"
 }
 
 fn add_flight(edit rows: List<List<Text>>, title: Str, direction: Str, flight: FlightBill) {
@@ -39,6 +46,7 @@ fn add_section(edit rows: List<List<Text>>, section: Section) {
 fn label(basis: Basis) -> Text {
   match basis {
     :weight(_) => "Weight"
+    :noise(_) => "Noise"
   }
 }
 
@@ -48,7 +56,10 @@ fn explain(basis: Basis) -> Text {
       certified = "certified {weight.max_takeoff_kg.with_commas()} kg"
       "{weight.tonnes} t x {euros(weight.per_tonne)} ({certified})"
     }
+    :noise(noise) =>
+      "class {noise.class}: {percentage(noise.percent)} of {euros(noise.weight_charge)}"
   }
 }
 
 fn euros(amount: Euro) -> Text { amount.text().with_commas() }
+fn percentage(percent: Percent) -> Text { "{percent.text().without_trailing_zeros()}%" }

@@ -1,7 +1,8 @@
 // The charges for one landing or one take-off.
 import ./invoice { Section }
-import ./lines { Line, Weight }
+import ./lines { Line, Noise, Weight }
 import ./money { Count }
+import ./noise { NoiseClass }
 import ./tariff { FlightRates }
 import ./visit { Kilograms }
 
@@ -12,10 +13,12 @@ pub fn billed_tonnes(max_takeoff_kg: Kilograms) -> Count {
   max_takeoff_kg.ceil_div(1000)
 }
 
-pub fn charges(max_takeoff_kg: Kilograms, rates: FlightRates) -> Section {
+pub fn charges(max_takeoff_kg: Kilograms, class: NoiseClass, rates: FlightRates) -> Section {
   tonnes = billed_tonnes(max_takeoff_kg)
   weight = Line(:weight(Weight { max_takeoff_kg, tonnes, per_tonne: rates.per_tonne }))
-  Section([weight])
+  adjustment =
+    Line(:noise(Noise { class: class.name, percent: class.percent, weight_charge: weight.amount }))
+  Section([weight, adjustment])
 }
 
 expect billed_tonnes(79_000) == 79

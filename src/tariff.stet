@@ -1,9 +1,10 @@
 // The airport's prices.
 import json { Json }
 import ./money { Price }
+import ./noise { NoiseTariff }
 import ./visit { Name }
 
-pub data Tariff { name: Name, arrival: FlightRates, departure: FlightRates }
+pub data Tariff { name: Name, noise: NoiseTariff, arrival: FlightRates, departure: FlightRates }
 
 pub Tariff is Json
 

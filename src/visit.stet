@@ -22,7 +22,17 @@ pub data Visit {
 
 pub Visit is Json
 
-pub data Aircraft { registration: Name, max_takeoff_kg: Kilograms }
+pub data Aircraft { registration: Name, max_takeoff_kg: Kilograms, noise: NoiseFigures? }
+
+// The three measuring points on a noise certificate.
+pub data NoiseFigures { lateral: NoisePoint, flyover: NoisePoint, approach: NoisePoint }
+pub data NoisePoint { level: NoiseLevel, limit: NoiseLevel }
+
+pub type Decibels = Decimal(1)  // in EPNdB
+
+// A 0 that stood for "unknown" would earn the quietest class, and no sound in air reaches
+// 200, so that's a lost decimal point.
+pub type NoiseLevel = Decibels where 0 < it < 200, "must be above 0 and below 200"
 
 pub data Flight {
   number: Name,
