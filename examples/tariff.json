@@ -1,5 +1,6 @@
 {
   "name": "Polderveld Airport 2027",
+  "minimum_tonnes": 20,
   "noise": {
     "classes": [
       { "name": "A", "min_margin": 20.0, "percent": -20 },
@@ -10,9 +11,11 @@
     "default_class": "D"
   },
   "arrival": {
-    "per_tonne": 4.10
+    "per_tonne": 4.10,
+    "minimum_charge": 100.00
   },
   "departure": {
-    "per_tonne": 5.25
+    "per_tonne": 5.25,
+    "minimum_charge": 100.00
   }
 }

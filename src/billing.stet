@@ -1,10 +1,10 @@
 // The library's entry point. It reads no files and no clock, so the same records and tariff always
 // give the same invoice.
 import ./invoice { FlightBill, Heading, Invoice }
-import ./noise { NoiseClass }
+import ./noise
 import ./runway
-import ./tariff { FlightRates, Tariff }
-import ./visit { Flight, Visit }
+import ./tariff { Tariff }
+import ./visit { Visit }
 
 // Fails with a `visit.Contradiction` if the records disagree, or with `money.TooLarge`.
 pub fn bill(prices: Tariff, records: Visit) -> Invoice uses nothing {
@@ -14,27 +14,27 @@ pub fn bill(prices: Tariff, records: Visit) -> Invoice uses nothing {
 
   if records.contradiction() is some(contradiction) { fail contradiction }
 
-  rating = noise.rate(prices.noise, records.aircraft.noise)
+  aircraft = records.aircraft
+  rating = noise.rate(prices.noise, aircraft.noise)
+  tonnes = runway.billed_tonnes(aircraft.max_takeoff_kg, prices.minimum_tonnes)
+
+  arrival = FlightBill(
+    records.arrival,
+    runway.charges(aircraft.max_takeoff_kg, tonnes, rating.class, prices.arrival),
+  )
+
+  departure = FlightBill(
+    records.departure,
+    runway.charges(aircraft.max_takeoff_kg, tonnes, rating.class, prices.departure),
+  )
+
   heading = Heading {
     reference: records.reference,
     airline: records.airline,
-    registration: records.aircraft.registration,
+    registration: aircraft.registration,
     tariff: prices.name,
     noise: rating,
   }
 
-  Invoice(
-    heading,
-    bill_flight(records, records.arrival, prices.arrival, rating.class),
-    bill_flight(records, records.departure, prices.departure, rating.class),
-  )
-}
-
-fn bill_flight(
-  records: Visit,
-  flight: Flight,
-  rates: FlightRates,
-  class: NoiseClass,
-) -> FlightBill {
-  FlightBill(flight, runway.charges(records.aircraft.max_takeoff_kg, class, rates))
+  Invoice(heading, arrival, departure)
 }

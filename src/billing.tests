@@ -28,3 +28,21 @@ test "an aircraft without noise figures pays the default class's surcharge on bo
   expect billed.departure.runway.total == 621.60
   expect printing.to_text(billed).contains("class D (the default: no noise figures)")
 }
+
+test "a light aircraft pays for the minimum weight, and then at least the minimum charge" {
+  var records = sample_visit()
+  records.aircraft.max_takeoff_kg = 5700
+  billed = bill(sample_tariff(), records)
+  expect billed.arrival.runway.charges.map(line => line.amount) == [82.00, 10.25, 7.75]
+  expect billed.departure.runway.charges.map(line => line.amount) == [105.00, 13.13]
+
+  printed = printing.to_text(billed)
+  expect printed.contains("20 t x 4.10 (minimum weight; certified 5,700 kg)")
+  expect printed.contains("raises 92.25 to 100.00")
+}
+
+test "a noise discount can't take a charge below the minimum" {
+  var prices = sample_tariff()
+  prices.noise.classes[2].percent = -100
+  expect bill(prices, sample_visit()).arrival.runway.total == 100.00
+}

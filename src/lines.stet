@@ -3,16 +3,18 @@
 import ./money { Count, Euro, Percent, Price }
 import ./visit { Kilograms, Name }
 
-pub type Basis = weight(Weight) | noise(Noise)
+pub type Basis = weight(Weight) | noise(Noise) | minimum(Minimum)
 
 pub data Weight { max_takeoff_kg: Kilograms, tonnes: Count, per_tonne: Price }
 pub data Noise { class: Name, percent: Percent, weight_charge: Price }
+pub data Minimum { minimum: Price, charged: Price }
 
 // What an airline gets when it checks a line by hand.
 pub spec fn cents_for(basis: Basis) -> Int {
   match basis {
     :weight(weight) => weight.tonnes * weight.per_tonne.units
     :noise(noise) => money.cents_in_share(noise.weight_charge, noise.percent)
+    :minimum(top_up) => top_up.minimum.units - top_up.charged.units
   }
 }
 
@@ -26,6 +28,7 @@ pub fn Line.new(take basis: Basis) -> Line {
   amount: Euro = match basis {
     :weight(weight) => money.times(weight.per_tonne, weight.tonnes)
     :noise(noise) => money.share(noise.weight_charge, noise.percent)
+    :minimum(top_up) => top_up.minimum - top_up.charged
   }
 
   Line { basis, amount }

@@ -47,6 +47,7 @@ fn label(basis: Basis) -> Text {
   match basis {
     :weight(_) => "Weight"
     :noise(_) => "Noise"
+    :minimum(_) => "Minimum"
   }
 }
 
@@ -54,10 +55,13 @@ fn explain(basis: Basis) -> Text {
   match basis {
     :weight(weight) => {
       certified = "certified {weight.max_takeoff_kg.with_commas()} kg"
-      "{weight.tonnes} t x {euros(weight.per_tonne)} ({certified})"
+      is_raised = weight.tonnes > weight.max_takeoff_kg.ceil_div(1000)
+      note = if is_raised { "minimum weight; {certified}" } else { certified }
+      "{weight.tonnes} t x {euros(weight.per_tonne)} ({note})"
     }
     :noise(noise) =>
       "class {noise.class}: {percentage(noise.percent)} of {euros(noise.weight_charge)}"
+    :minimum(top_up) => "raises {euros(top_up.charged)} to {euros(top_up.minimum)}"
   }
 }
 

@@ -1,25 +1,42 @@
 // The charges for one landing or one take-off.
 import ./invoice { Section }
-import ./lines { Line, Noise, Weight }
+import ./lines { Line, Minimum, Noise, Weight }
 import ./money { Count }
 import ./noise { NoiseClass }
 import ./tariff { FlightRates }
 import ./visit { Kilograms }
 
 // Every tonne that's begun counts in full.
-pub fn billed_tonnes(max_takeoff_kg: Kilograms) -> Count {
-  claim (result - 1) * 1000 < max_takeoff_kg <= result * 1000
+pub fn billed_tonnes(max_takeoff_kg: Kilograms, minimum_tonnes: Count) -> Count {
+  claim result >= minimum_tonnes and result * 1000 >= max_takeoff_kg
+  claim result == minimum_tonnes or (result - 1) * 1000 < max_takeoff_kg
 
-  max_takeoff_kg.ceil_div(1000)
+  max(max_takeoff_kg.ceil_div(1000), minimum_tonnes)
 }
 
-pub fn charges(max_takeoff_kg: Kilograms, class: NoiseClass, rates: FlightRates) -> Section {
-  tonnes = billed_tonnes(max_takeoff_kg)
+pub fn charges(
+  max_takeoff_kg: Kilograms,
+  tonnes: Count,
+  class: NoiseClass,
+  rates: FlightRates,
+) -> Section {
+  // The minimum is a floor, and never adds to a charge that has reached it.
+  claim if succeeds {
+    by_weight = rates.per_tonne * tonnes
+    with_noise = by_weight.units + money.cents_in_share(by_weight, class.percent)
+    result.total.units == max(with_noise, rates.minimum_charge.units)
+  }
+
   weight = Line(:weight(Weight { max_takeoff_kg, tonnes, per_tonne: rates.per_tonne }))
   adjustment =
     Line(:noise(Noise { class: class.name, percent: class.percent, weight_charge: weight.amount }))
-  Section([weight, adjustment])
+  charged = money.add(weight.amount, adjustment.amount)
+  if charged >= rates.minimum_charge { return Section([weight, adjustment]) }
+
+  top_up = Line(:minimum(Minimum { minimum: rates.minimum_charge, charged }))
+  Section([weight, adjustment, top_up])
 }
 
-expect billed_tonnes(79_000) == 79
-expect billed_tonnes(79_001) == 80
+expect billed_tonnes(79_000, 20) == 79
+expect billed_tonnes(79_001, 20) == 80
+expect billed_tonnes(5_700, 20) == 20

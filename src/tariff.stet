@@ -1,12 +1,21 @@
 // The airport's prices.
 import json { Json }
-import ./money { Price }
+import ./money { Count, Price }
 import ./noise { NoiseTariff }
 import ./visit { Name }
 
-pub data Tariff { name: Name, noise: NoiseTariff, arrival: FlightRates, departure: FlightRates }
+pub data Tariff {
+  name: Name,
+  minimum_tonnes: Count = 0,
+  noise: NoiseTariff,
+  arrival: FlightRates,
+  departure: FlightRates,
+}
 
 pub Tariff is Json
 
 // Arrivals and departures each have their own rates.
-pub data FlightRates { per_tonne: Price }
+pub data FlightRates {
+  per_tonne: Price,
+  minimum_charge: Price = 0,  // for weight and noise together
+}
