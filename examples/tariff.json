@@ -12,10 +12,14 @@
   },
   "arrival": {
     "per_tonne": 4.10,
-    "minimum_charge": 100.00
+    "minimum_charge": 100.00,
+    "local_passenger": 1.50,
+    "transfer_passenger": 0.00
   },
   "departure": {
     "per_tonne": 5.25,
-    "minimum_charge": 100.00
+    "minimum_charge": 100.00,
+    "local_passenger": 21.40,
+    "transfer_passenger": 9.15
   }
 }

@@ -13,11 +13,13 @@
   "arrival": {
     "number": "KL1142",
     "airport": "OSL",
-    "runway_time": "2027-04-06T08:05:00+02:00"
+    "runway_time": "2027-04-06T08:05:00+02:00",
+    "passengers": { "local": 64, "transfer": 97 }
   },
   "departure": {
     "number": "KL1953",
     "airport": "TLL",
-    "runway_time": "2027-04-06T15:20:00+02:00"
+    "runway_time": "2027-04-06T15:20:00+02:00",
+    "passengers": { "local": 88, "transfer": 53 }
   }
 }

@@ -2,6 +2,7 @@
 // give the same invoice.
 import ./invoice { FlightBill, Heading, Invoice }
 import ./noise
+import ./passengers
 import ./runway
 import ./tariff { Tariff }
 import ./visit { Visit }
@@ -21,11 +22,13 @@ pub fn bill(prices: Tariff, records: Visit) -> Invoice uses nothing {
   arrival = FlightBill(
     records.arrival,
     runway.charges(aircraft.max_takeoff_kg, tonnes, rating.class, prices.arrival),
+    passengers.charges(records.arrival.passengers, prices.arrival),
   )
 
   departure = FlightBill(
     records.departure,
     runway.charges(aircraft.max_takeoff_kg, tonnes, rating.class, prices.departure),
+    passengers.charges(records.departure.passengers, prices.departure),
   )
 
   heading = Heading {

@@ -46,3 +46,9 @@ test "a noise discount can't take a charge below the minimum" {
   prices.noise.classes[2].percent = -100
   expect bill(prices, sample_visit()).arrival.runway.total == 100.00
 }
+
+test "local and transferring passengers have their own rates on each flight" {
+  billed = bill(sample_tariff(), sample_visit())
+  expect billed.arrival.passengers.charges.map(line => line.amount) == [96.00, 0.00]
+  expect billed.departure.passengers.charges.map(line => line.amount) == [1883.20, 484.95]
+}

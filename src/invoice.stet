@@ -31,13 +31,18 @@ pub type FlightBill {
   pub readonly number: Name,
   pub readonly airport: AirportCode,
   pub readonly runway: Section,
+  pub readonly passengers: Section,
   pub readonly total: Euro,
 }
-  claim @total == @runway.total
+  claim @total.units == @runway.total.units + @passengers.total.units
 
-pub fn FlightBill.new(flight: visit.Flight, take runway: Section) -> FlightBill {
-  total = runway.total
-  FlightBill { number: flight.number, airport: flight.airport, runway, total }
+pub fn FlightBill.new(
+  flight: visit.Flight,
+  take runway: Section,
+  take passengers: Section,
+) -> FlightBill {
+  total = money.add(runway.total, passengers.total)
+  FlightBill { number: flight.number, airport: flight.airport, runway, passengers, total }
 }
 
 pub data Heading {

@@ -1,13 +1,14 @@
 // The lines of an invoice. A line's amount can only be worked out from its basis, so the two can't
 // disagree.
 import ./money { Count, Euro, Percent, Price }
-import ./visit { Kilograms, Name }
+import ./visit { Kilograms, Name, Routing }
 
-pub type Basis = weight(Weight) | noise(Noise) | minimum(Minimum)
+pub type Basis = weight(Weight) | noise(Noise) | minimum(Minimum) | passengers(Items)
 
 pub data Weight { max_takeoff_kg: Kilograms, tonnes: Count, per_tonne: Price }
 pub data Noise { class: Name, percent: Percent, weight_charge: Price }
 pub data Minimum { minimum: Price, charged: Price }
+pub data Items { routing: Routing, count: Count, price: Price }
 
 // What an airline gets when it checks a line by hand.
 pub spec fn cents_for(basis: Basis) -> Int {
@@ -15,6 +16,7 @@ pub spec fn cents_for(basis: Basis) -> Int {
     :weight(weight) => weight.tonnes * weight.per_tonne.units
     :noise(noise) => money.cents_in_share(noise.weight_charge, noise.percent)
     :minimum(top_up) => top_up.minimum.units - top_up.charged.units
+    :passengers(items) => items.count * items.price.units
   }
 }
 
@@ -29,6 +31,7 @@ pub fn Line.new(take basis: Basis) -> Line {
     :weight(weight) => money.times(weight.per_tonne, weight.tonnes)
     :noise(noise) => money.share(noise.weight_charge, noise.percent)
     :minimum(top_up) => top_up.minimum - top_up.charged
+    :passengers(items) => money.times(items.price, items.count)
   }
 
   Line { basis, amount }

@@ -39,6 +39,7 @@ test "a wrong command line or a missing file exits with 2" with scenarios {
 test "a wrong value is refused by name" with scenarios {
   with_tool(() => {
     expect_invalid("tariff", "4.10", "-4.10", `"arrival.per_tonne": can't be negative`)
+    expect_invalid("visit", ": 64", ": -64", `"arrival.passengers.local": can't be negative`)
     expect_invalid("visit", "73708", "0", `"aircraft.max_takeoff_kg": must be at least 1`)
     expect_invalid("visit", `"KL"`, `"kl"`, `"airline": must be an IATA airline code, such as KL`)
   })

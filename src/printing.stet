@@ -34,6 +34,7 @@ fn add_flight(edit rows: List<List<Text>>, title: Str, direction: Str, flight: F
   rows.push([])
   rows.push([title, "{flight.number} {direction} {flight.airport}"])
   add_section(edit rows, flight.runway)
+  add_section(edit rows, flight.passengers)
   rows.push(["  Subtotal", "", euros(flight.total)])
 }
 
@@ -48,6 +49,7 @@ fn label(basis: Basis) -> Text {
     :weight(_) => "Weight"
     :noise(_) => "Noise"
     :minimum(_) => "Minimum"
+    :passengers(_) => "Passengers"
   }
 }
 
@@ -62,6 +64,7 @@ fn explain(basis: Basis) -> Text {
     :noise(noise) =>
       "class {noise.class}: {percentage(noise.percent)} of {euros(noise.weight_charge)}"
     :minimum(top_up) => "raises {euros(top_up.charged)} to {euros(top_up.minimum)}"
+    :passengers(items) => "{items.count} {items.routing.name} x {euros(items.price)}"
   }
 }
 

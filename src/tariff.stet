@@ -18,4 +18,6 @@ pub Tariff is Json
 pub data FlightRates {
   per_tonne: Price,
   minimum_charge: Price = 0,  // for weight and noise together
+  local_passenger: Price,
+  transfer_passenger: Price,
 }

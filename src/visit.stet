@@ -1,5 +1,6 @@
 // What the billing office has gathered about one visit of one aircraft.
 import json { Json }
+import ./money { Count }
 
 // Codes are compared as text, so each has only one spelling.
 pub type AirlineCode = Text where is_code(it, 2), "must be an IATA airline code, such as KL"
@@ -38,7 +39,14 @@ pub data Flight {
   number: Name,
   airport: AirportCode,  // where an arrival came from, or where a departure goes
   runway_time: Moment,
+  passengers: PassengerCounts,
 }
+
+// A local journey begins or ends at this airport, and a transfer changes flights here.
+pub type Routing = local | transfer
+
+// As counted at the gate.
+pub data PassengerCounts { local: Count, transfer: Count }
 
 // The ways in which a visit's records can disagree with each other.
 pub type Contradiction = departs_before_arrival
