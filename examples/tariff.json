@@ -14,12 +14,15 @@
     "per_tonne": 4.10,
     "minimum_charge": 100.00,
     "local_passenger": 1.50,
-    "transfer_passenger": 0.00
+    "transfer_passenger": 0.00,
+    "local_bag": 0.85
   },
   "departure": {
     "per_tonne": 5.25,
     "minimum_charge": 100.00,
     "local_passenger": 21.40,
-    "transfer_passenger": 9.15
-  }
+    "transfer_passenger": 9.15,
+    "local_bag": 1.90
+  },
+  "transfer_bag": 3.20
 }

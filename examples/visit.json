@@ -14,12 +14,27 @@
     "number": "KL1142",
     "airport": "OSL",
     "runway_time": "2027-04-06T08:05:00+02:00",
-    "passengers": { "local": 64, "transfer": 97 }
+    "passengers": { "local": 64, "transfer": 97 },
+    "bag_scans": [
+      { "tag": "0074310001", "routing": "local" },
+      { "tag": "0074310002", "routing": "local" },
+      { "tag": "0074310003", "routing": "transfer" },
+      { "tag": "0074310003", "routing": "transfer" },
+      { "tag": "0074310004", "routing": "transfer" }
+    ]
   },
   "departure": {
     "number": "KL1953",
     "airport": "TLL",
     "runway_time": "2027-04-06T15:20:00+02:00",
-    "passengers": { "local": 88, "transfer": 53 }
+    "passengers": { "local": 88, "transfer": 53 },
+    "bag_scans": [
+      { "tag": "0074310004", "routing": "transfer" },
+      { "tag": "0074520001", "routing": "local" },
+      { "tag": "0074520001", "routing": "local" },
+      { "tag": "0006880417", "routing": "transfer" },
+      { "tag": "0006880417", "routing": "transfer" },
+      { "tag": "0006880417", "routing": "transfer" }
+    ]
   }
 }

@@ -32,17 +32,19 @@ pub type FlightBill {
   pub readonly airport: AirportCode,
   pub readonly runway: Section,
   pub readonly passengers: Section,
+  pub readonly bags: Section,
   pub readonly total: Euro,
 }
-  claim @total.units == @runway.total.units + @passengers.total.units
+  claim @total.units == @runway.total.units + @passengers.total.units + @bags.total.units
 
 pub fn FlightBill.new(
   flight: visit.Flight,
   take runway: Section,
   take passengers: Section,
+  take bags: Section,
 ) -> FlightBill {
-  total = money.add(runway.total, passengers.total)
-  FlightBill { number: flight.number, airport: flight.airport, runway, passengers, total }
+  total = money.add(money.add(runway.total, passengers.total), bags.total)
+  FlightBill { number: flight.number, airport: flight.airport, runway, passengers, bags, total }
 }
 
 pub data Heading {

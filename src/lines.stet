@@ -3,12 +3,19 @@
 import ./money { Count, Euro, Percent, Price }
 import ./visit { Kilograms, Name, Routing }
 
-pub type Basis = weight(Weight) | noise(Noise) | minimum(Minimum) | passengers(Items)
+pub type Basis =
+  | weight(Weight)
+  | noise(Noise)
+  | minimum(Minimum)
+  | passengers(Items)
+  | bags(Items)
+  | onward_bags(OnwardBags)  // listed so that every bag is accounted for, but not billed
 
 pub data Weight { max_takeoff_kg: Kilograms, tonnes: Count, per_tonne: Price }
 pub data Noise { class: Name, percent: Percent, weight_charge: Price }
 pub data Minimum { minimum: Price, charged: Price }
 pub data Items { routing: Routing, count: Count, price: Price }
+pub data OnwardBags { count: Count }
 
 // What an airline gets when it checks a line by hand.
 pub spec fn cents_for(basis: Basis) -> Int {
@@ -16,7 +23,8 @@ pub spec fn cents_for(basis: Basis) -> Int {
     :weight(weight) => weight.tonnes * weight.per_tonne.units
     :noise(noise) => money.cents_in_share(noise.weight_charge, noise.percent)
     :minimum(top_up) => top_up.minimum.units - top_up.charged.units
-    :passengers(items) => items.count * items.price.units
+    :passengers(items) | :bags(items) => items.count * items.price.units
+    :onward_bags(_) => 0
   }
 }
 
@@ -31,7 +39,8 @@ pub fn Line.new(take basis: Basis) -> Line {
     :weight(weight) => money.times(weight.per_tonne, weight.tonnes)
     :noise(noise) => money.share(noise.weight_charge, noise.percent)
     :minimum(top_up) => top_up.minimum - top_up.charged
-    :passengers(items) => money.times(items.price, items.count)
+    :passengers(items) | :bags(items) => money.times(items.price, items.count)
+    :onward_bags(_) => 0
   }
 
   Line { basis, amount }

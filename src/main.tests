@@ -89,3 +89,10 @@ test "doubtful noise figures are refused, and not taken for missing ones" with s
     expect run_edited("visit.json", `"level": 93.8, `, "").exit_code == 1
   })
 }
+
+test "a tag's short form is refused, so that it can't count as a second bag" with scenarios {
+  with_tool(() => {
+    message = `"arrival.bag_scans[0].tag": must be the tag's 10 digits`
+    expect_invalid("visit", "0074310001", "KL310001", message)
+  })
+}

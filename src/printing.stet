@@ -35,6 +35,7 @@ fn add_flight(edit rows: List<List<Text>>, title: Str, direction: Str, flight: F
   rows.push([title, "{flight.number} {direction} {flight.airport}"])
   add_section(edit rows, flight.runway)
   add_section(edit rows, flight.passengers)
+  add_section(edit rows, flight.bags)
   rows.push(["  Subtotal", "", euros(flight.total)])
 }
 
@@ -50,6 +51,7 @@ fn label(basis: Basis) -> Text {
     :noise(_) => "Noise"
     :minimum(_) => "Minimum"
     :passengers(_) => "Passengers"
+    :bags(_) | :onward_bags(_) => "Bags"
   }
 }
 
@@ -64,7 +66,8 @@ fn explain(basis: Basis) -> Text {
     :noise(noise) =>
       "class {noise.class}: {percentage(noise.percent)} of {euros(noise.weight_charge)}"
     :minimum(top_up) => "raises {euros(top_up.charged)} to {euros(top_up.minimum)}"
-    :passengers(items) => "{items.count} {items.routing.name} x {euros(items.price)}"
+    :passengers(items) | :bags(items) => "{items.count} {items.routing.name} x {euros(items.price)}"
+    :onward_bags(onward) => "{onward.count} transfer, billed to the onward flight"
   }
 }
 

@@ -10,6 +10,7 @@ pub data Tariff {
   noise: NoiseTariff,
   arrival: FlightRates,
   departure: FlightRates,
+  transfer_bag: Price,  // for the whole transfer, and billed to the departure
 }
 
 pub Tariff is Json
@@ -20,4 +21,5 @@ pub data FlightRates {
   minimum_charge: Price = 0,  // for weight and noise together
   local_passenger: Price,
   transfer_passenger: Price,
+  local_bag: Price,
 }

@@ -40,6 +40,7 @@ pub data Flight {
   airport: AirportCode,  // where an arrival came from, or where a departure goes
   runway_time: Moment,
   passengers: PassengerCounts,
+  bag_scans: List<Scan>,
 }
 
 // A local journey begins or ends at this airport, and a transfer changes flights here.
@@ -47,6 +48,14 @@ pub type Routing = local | transfer
 
 // As counted at the gate.
 pub data PassengerCounts { local: Count, transfer: Count }
+
+// One reading of a tag in the baggage hall. A bag may be read any number of times.
+pub data Scan { tag: BagTag, routing: Routing }
+
+// Only IATA's ten digits are accepted. A tag also has a short form, such as KL123456, and a bag
+// that was read both ways would be billed twice.
+pub type BagTag = Text
+  where it.size == 10 and it.bytes.all(byte => byte.is_digit()), "must be the tag's 10 digits"
 
 // The ways in which a visit's records can disagree with each other.
 pub type Contradiction = departs_before_arrival

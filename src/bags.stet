@@ -1,0 +1,105 @@
+// Turns the baggage hall's scans into bags, and prices them.
+//
+// A transferring bag is scanned on two aircraft, which are billed apart. So that it's billed once,
+// only the flight that takes it away pays for it.
+import ./invoice { Section }
+import ./lines { Items, Line, OnwardBags }
+import ./money { Price }
+import ./visit { BagTag, Scan }
+
+pub data Bags {
+  arriving_local: Set<BagTag>,
+  onward: Set<BagTag>,  // transferring to another aircraft, whose visit pays
+  departing_local: Set<BagTag>,
+  departing_transfer: Set<BagTag>,
+}
+
+spec fn is_scanned(tag: BagTag, scans: [Scan]) -> Bool {
+  any scan in scans { scan.tag == tag }
+}
+
+spec fn is_marked(tag: BagTag, scans: [Scan]) -> Bool {
+  any scan in scans { scan.tag == tag and scan.routing == :transfer }
+}
+
+// One scan that says so is enough, and so is coming in and going out under the same tag.
+spec fn transfers(tag: BagTag, inbound: [Scan], outbound: [Scan]) -> Bool {
+  is_marked(tag, inbound)
+    or is_marked(tag, outbound)
+    or (is_scanned(tag, inbound) and is_scanned(tag, outbound))
+}
+
+spec fn times_billed(tag: BagTag, bags: Bags) -> Int {
+  [
+    bags.arriving_local.has(tag),
+    bags.departing_local.has(tag),
+    bags.departing_transfer.has(tag),
+  ].count(is_billed => is_billed)
+}
+
+pub fn identify(inbound: [Scan], outbound: [Scan]) -> Bags {
+  claim every tag: BagTag {
+    came = is_scanned(tag, inbound)
+    left = is_scanned(tag, outbound)
+    is_transfer = transfers(tag, inbound, outbound)
+    result.arriving_local.has(tag) == (came and not is_transfer)
+      and result.onward.has(tag) == (came and is_transfer and not left)
+      and result.departing_local.has(tag) == (left and not is_transfer)
+      and result.departing_transfer.has(tag) == (left and is_transfer)
+  }
+
+  // No bag is billed twice on one invoice, and none leaves unbilled.
+  claim every tag: BagTag { times_billed(tag, result) <= 1 }
+  claim every scan in outbound { times_billed(scan.tag, result) == 1 }
+
+  // A bag that the next aircraft's visit will pay for isn't billed here too.
+  claim every scan in inbound {
+    if scan.routing == :transfer and not is_scanned(scan.tag, outbound) {
+      times_billed(scan.tag, result) == 0
+    }
+  }
+
+  arrived = tags(inbound)
+  departed = tags(outbound)
+  transferring =
+    transfer_tags(inbound).union(transfer_tags(outbound)).union(arrived.intersection(departed))
+
+  Bags {
+    arriving_local: arrived.difference(transferring),
+    onward: arrived.intersection(transferring).difference(departed),
+    departing_local: departed.difference(transferring),
+    departing_transfer: departed.intersection(transferring),
+  }
+}
+
+fn tags(scans: [Scan]) -> Set<BagTag> {
+  claim every tag: BagTag { result.has(tag) == is_scanned(tag, scans) }
+
+  Set.of(scans.map(scan => scan.tag))
+}
+
+fn transfer_tags(scans: [Scan]) -> Set<BagTag> {
+  claim every tag: BagTag { result.has(tag) == is_marked(tag, scans) }
+
+  tags(scans.filter(scan => scan.routing == :transfer))
+}
+
+pub fn Bags.arrival_charges(self, local_price: Price) -> Section {
+  claim if succeeds {
+    result.total.units == @arriving_local.size * local_price.units
+  }
+
+  local = Items { routing: :local, count: @arriving_local.size, price: local_price }
+  Section([Line(:bags(local)), Line(:onward_bags(OnwardBags { count: @onward.size }))])
+}
+
+pub fn Bags.departure_charges(self, local_price: Price, transfer_price: Price) -> Section {
+  claim if succeeds {
+    result.total.units
+      == @departing_local.size * local_price.units + @departing_transfer.size * transfer_price.units
+  }
+
+  local = Items { routing: :local, count: @departing_local.size, price: local_price }
+  transfer = Items { routing: :transfer, count: @departing_transfer.size, price: transfer_price }
+  Section([Line(:bags(local)), Line(:bags(transfer))])
+}
