@@ -4,24 +4,29 @@ Aircraft  PH-BXA
 Noise     class C (cumulative margin 13.4 EPNdB)
 Tariff    Polderveld Airport 2027
 
-Charge        Basis                                         EUR
+Charge         Basis                                                      EUR
 
-Arrival       KL1142 from OSL
-  Weight      74 t x 4.10 (certified 73,708 kg)          303.40
-  Noise       class C: 12.5% of 303.40                    37.93
-  Passengers  64 local x 1.50                             96.00
-  Passengers  97 transfer x 0.00                           0.00
-  Bags        2 local x 0.85                               1.70
-  Bags        1 transfer, billed to the onward flight      0.00
-  Subtotal                                               439.03
+Arrival        KL1142 from OSL
+  Weight       74 t x 4.10 (certified 73,708 kg)                       303.40
+  Noise        class C: 12.5% of 303.40                                 37.93
+  Passengers   64 local x 1.50                                          96.00
+  Passengers   97 transfer x 0.00                                        0.00
+  Bags         2 local x 0.85                                            1.70
+  Bags         1 transfer, billed to the onward flight                   0.00
+  Subtotal                                                             439.03
 
-Departure     KL1953 to TLL
-  Weight      74 t x 5.25 (certified 73,708 kg)          388.50
-  Noise       class C: 12.5% of 388.50                    48.56
-  Passengers  88 local x 21.40                         1,883.20
-  Passengers  53 transfer x 9.15                         484.95
-  Bags        1 local x 1.90                               1.90
-  Bags        2 transfer x 3.20                            6.40
-  Subtotal                                             2,813.51
+Departure      KL1953 to TLL
+  Weight       74 t x 5.25 (certified 73,708 kg)                       388.50
+  Noise        class C: 12.5% of 388.50                                 48.56
+  Passengers   88 local x 21.40                                      1,883.20
+  Passengers   53 transfer x 9.15                                      484.95
+  Bags         1 local x 1.90                                            1.90
+  Bags         2 transfer x 3.20                                         6.40
+  Subtotal                                                           2,813.51
 
-Total                                                  3,252.54
+On the ground
+  Parking      1 period of 60 min x 74 t x 0.35                         25.90
+               parked 412 min, first 360 min free
+               2027-04-06 08:14:00 CEST to 2027-04-06 15:06:00 CEST
+
+Total                                                                3,278.44

@@ -24,5 +24,6 @@
     "transfer_passenger": 9.15,
     "local_bag": 1.90
   },
-  "transfer_bag": 3.20
+  "transfer_bag": 3.20,
+  "parking": { "free_minutes": 360, "period_minutes": 60, "per_tonne": 0.35 }
 }

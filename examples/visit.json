@@ -36,5 +36,10 @@
       { "tag": "0006880417", "routing": "transfer" },
       { "tag": "0006880417", "routing": "transfer" }
     ]
-  }
+  },
+  "stands": [
+    { "stand": "D7", "on_blocks": "2027-04-06T08:14:00+02:00", "off_blocks": "2027-04-06T09:30:00+02:00" },
+    { "stand": "R72", "on_blocks": "2027-04-06T09:48:00+02:00", "off_blocks": "2027-04-06T13:35:00+02:00" },
+    { "stand": "C12", "on_blocks": "2027-04-06T13:55:00+02:00", "off_blocks": "2027-04-06T15:06:00+02:00" }
+  ]
 }

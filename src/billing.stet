@@ -3,6 +3,7 @@
 import ./bags
 import ./invoice { FlightBill, Heading, Invoice }
 import ./noise
+import ./parking
 import ./passengers
 import ./runway
 import ./tariff { Tariff }
@@ -10,6 +11,7 @@ import ./visit { Visit }
 
 // Fails with a `visit.Contradiction` if the records disagree, or with `money.TooLarge`.
 pub fn bill(prices: Tariff, records: Visit) -> Invoice uses nothing {
+  claim (fails visit.Contradiction(_)) == not visit.is_possible(records)
   claim if succeeds {
     noise.is_right_class(result.heading.noise.class, prices.noise, records.aircraft.noise)
   }
@@ -43,5 +45,5 @@ pub fn bill(prices: Tariff, records: Visit) -> Invoice uses nothing {
     noise: rating,
   }
 
-  Invoice(heading, arrival, departure)
+  Invoice(heading, arrival, departure, parking.charges(records.stands, tonnes, prices.parking))
 }

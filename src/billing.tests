@@ -52,3 +52,10 @@ test "local and transferring passengers have their own rates on each flight" {
   expect billed.arrival.passengers.charges.map(line => line.amount) == [96.00, 0.00]
   expect billed.departure.passengers.charges.map(line => line.amount) == [1883.20, 484.95]
 }
+
+test "a visit without a stand is refused, and not taken to have parked for free" {
+  expect bill(sample_tariff(), Visit {
+    ..sample_visit(),
+    stands: [],
+  }) fails visit.Contradiction.no_stand
+}

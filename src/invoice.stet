@@ -59,9 +59,10 @@ pub type Invoice {
   pub readonly heading: Heading,
   pub readonly arrival: FlightBill,
   pub readonly departure: FlightBill,
+  pub readonly parking: Section,
   pub readonly total: Euro,
 }
-  claim @total.units == @arrival.total.units + @departure.total.units
+  claim @total.units == @arrival.total.units + @departure.total.units + @parking.total.units
   // The airport never pays an airline for a visit.
   claim @total >= 0
 
@@ -69,9 +70,10 @@ pub fn Invoice.new(
   take heading: Heading,
   take arrival: FlightBill,
   take departure: FlightBill,
+  take parking: Section,
 ) -> Invoice {
   claim if succeeds { result.heading == old heading }
 
-  total = money.add(arrival.total, departure.total)
-  Invoice { heading, arrival, departure, total }
+  total = money.add(money.add(arrival.total, departure.total), parking.total)
+  Invoice { heading, arrival, departure, parking, total }
 }

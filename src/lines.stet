@@ -10,12 +10,26 @@ pub type Basis =
   | passengers(Items)
   | bags(Items)
   | onward_bags(OnwardBags)  // listed so that every bag is accounted for, but not billed
+  | parking(Parking)
 
-pub data Weight { max_takeoff_kg: Kilograms, tonnes: Count, per_tonne: Price }
+pub type Tonnes = Int where it >= 1
+
+pub data Weight { max_takeoff_kg: Kilograms, tonnes: Tonnes, per_tonne: Price }
 pub data Noise { class: Name, percent: Percent, weight_charge: Price }
 pub data Minimum { minimum: Price, charged: Price }
 pub data Items { routing: Routing, count: Count, price: Price }
 pub data OnwardBags { count: Count }
+
+pub data Parking {
+  from: Moment,
+  until: Moment,
+  minutes: Count,
+  free_minutes: Count,
+  period_minutes: Count,
+  periods: Count,
+  tonnes: Tonnes,
+  per_tonne: Price,
+}
 
 // What an airline gets when it checks a line by hand.
 pub spec fn cents_for(basis: Basis) -> Int {
@@ -25,6 +39,7 @@ pub spec fn cents_for(basis: Basis) -> Int {
     :minimum(top_up) => top_up.minimum.units - top_up.charged.units
     :passengers(items) | :bags(items) => items.count * items.price.units
     :onward_bags(_) => 0
+    :parking(parking) => parking.periods * parking.tonnes * parking.per_tonne.units
   }
 }
 
@@ -41,6 +56,8 @@ pub fn Line.new(take basis: Basis) -> Line {
     :minimum(top_up) => top_up.minimum - top_up.charged
     :passengers(items) | :bags(items) => money.times(items.price, items.count)
     :onward_bags(_) => 0
+    :parking(parking) =>
+      money.times(money.times(parking.per_tonne, parking.periods), parking.tonnes)
   }
 
   Line { basis, amount }

@@ -45,12 +45,26 @@ test "a wrong value is refused by name" with scenarios {
   })
 }
 
+fn expect_contradiction(before: Str, after: Str, message: Str) {
+  expect run_edited("visit.json", before, after)
+    == CommandResult { exit_code: 1, stderr: "turnaround: can't bill this visit: {message}\n" }
+}
+
 test "records that disagree get no invoice" with scenarios {
   with_tool(() => {
-    expect run_edited("visit.json", "T15:20", "T07:20") == CommandResult {
-      exit_code: 1,
-      stderr: "turnaround: can't bill this visit: the take-off isn't after the landing\n",
-    }
+    expect_contradiction("T15:20", "T07:20", "the take-off isn't after the landing")
+    expect_contradiction("T09:30", "T08:10", "off-blocks is before on-blocks at stand D7")
+    expect_contradiction(
+      "T08:14",
+      "T08:04",
+      "the stay at stand D7 isn't between landing and take-off",
+    )
+    expect_contradiction(
+      "T15:06",
+      "T15:21",
+      "the stay at stand C12 isn't between landing and take-off",
+    )
+    expect_contradiction("T09:48", "T09:29", "the stays at stands D7 and R72 overlap")
   })
 }
 

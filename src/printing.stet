@@ -1,5 +1,6 @@
 // Writes an invoice for people to read.
 import unicode
+import ./dutch_time
 import ./invoice { FlightBill, Invoice, Section }
 import ./lines { Basis }
 import ./money { Euro, Percent }
@@ -18,6 +19,9 @@ pub fn to_text(bill: Invoice) -> Text {
   var rows: List<List<Text>> = [["Charge", "Basis", "EUR"]]
   add_flight(edit rows, "Arrival", "from", bill.arrival)
   add_flight(edit rows, "Departure", "to", bill.departure)
+  rows.push([])
+  rows.push(["On the ground"])
+  add_section(edit rows, bill.parking)
   rows.push([])
   rows.push(["Total", "", euros(bill.total)])
 
@@ -42,6 +46,10 @@ fn add_flight(edit rows: List<List<Text>>, title: Str, direction: Str, flight: F
 fn add_section(edit rows: List<List<Text>>, section: Section) {
   for line in section.charges {
     rows.push(["  {label(line.basis)}", explain(line.basis), euros(line.amount)])
+    if line.basis is :parking(parking) {
+      rows.push(["", "parked {parking.minutes} min, first {parking.free_minutes} min free"])
+      rows.push(["", "{dutch_time.format(parking.from)} to {dutch_time.format(parking.until)}"])
+    }
   }
 }
 
@@ -52,6 +60,7 @@ fn label(basis: Basis) -> Text {
     :minimum(_) => "Minimum"
     :passengers(_) => "Passengers"
     :bags(_) | :onward_bags(_) => "Bags"
+    :parking(_) => "Parking"
   }
 }
 
@@ -68,6 +77,10 @@ fn explain(basis: Basis) -> Text {
     :minimum(top_up) => "raises {euros(top_up.charged)} to {euros(top_up.minimum)}"
     :passengers(items) | :bags(items) => "{items.count} {items.routing.name} x {euros(items.price)}"
     :onward_bags(onward) => "{onward.count} transfer, billed to the onward flight"
+    :parking(parking) => {
+      periods = "{parking.periods.with_noun("period", "periods")} of {parking.period_minutes} min"
+      "{periods} x {parking.tonnes} t x {euros(parking.per_tonne)}"
+    }
   }
 }
 

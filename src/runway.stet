@@ -1,13 +1,13 @@
 // The charges for one landing or one take-off.
 import ./invoice { Section }
-import ./lines { Line, Minimum, Noise, Weight }
+import ./lines { Line, Minimum, Noise, Tonnes, Weight }
 import ./money { Count }
 import ./noise { NoiseClass }
 import ./tariff { FlightRates }
 import ./visit { Kilograms }
 
 // Every tonne that's begun counts in full.
-pub fn billed_tonnes(max_takeoff_kg: Kilograms, minimum_tonnes: Count) -> Count {
+pub fn billed_tonnes(max_takeoff_kg: Kilograms, minimum_tonnes: Count) -> Tonnes {
   claim result >= minimum_tonnes and result * 1000 >= max_takeoff_kg
   claim result == minimum_tonnes or (result - 1) * 1000 < max_takeoff_kg
 
@@ -16,7 +16,7 @@ pub fn billed_tonnes(max_takeoff_kg: Kilograms, minimum_tonnes: Count) -> Count 
 
 pub fn charges(
   max_takeoff_kg: Kilograms,
-  tonnes: Count,
+  tonnes: Tonnes,
   class: NoiseClass,
   rates: FlightRates,
 ) -> Section {

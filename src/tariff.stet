@@ -11,6 +11,7 @@ pub data Tariff {
   arrival: FlightRates,
   departure: FlightRates,
   transfer_bag: Price,  // for the whole transfer, and billed to the departure
+  parking: ParkingRates,
 }
 
 pub Tariff is Json
@@ -23,3 +24,11 @@ pub data FlightRates {
   transfer_passenger: Price,
   local_bag: Price,
 }
+
+pub data ParkingRates {
+  free_minutes: Count,
+  period_minutes: PeriodMinutes,
+  per_tonne: Price,  // for each period that's begun after the free time
+}
+
+pub type PeriodMinutes = Int where it >= 1, "must be at least 1"

@@ -19,6 +19,7 @@ pub data Visit {
   aircraft: Aircraft,
   arrival: Flight,
   departure: Flight,
+  stands: List<Stay>,  // in any order
 }
 
 pub Visit is Json
@@ -57,18 +58,66 @@ pub data Scan { tag: BagTag, routing: Routing }
 pub type BagTag = Text
   where it.size == 10 and it.bytes.all(byte => byte.is_digit()), "must be the tag's 10 digits"
 
+// The time that the aircraft spent on one stand. Between two stays, it was under tow.
+pub data Stay { stand: Name, on_blocks: Moment, off_blocks: Moment }
+
 // The ways in which a visit's records can disagree with each other.
-pub type Contradiction = departs_before_arrival
+pub type Contradiction =
+  | departs_before_arrival
+  | no_stand
+  | stay_runs_backward(stand: Text)
+  | stay_outside_visit(stand: Text)
+  | stays_overlap(first: Text, second: Text)
 
 Contradiction is Shown {
   fn text(self) -> LogLine {
     match self {
       :departs_before_arrival => "the take-off isn't after the landing"
+      :no_stand => "no stand is recorded"
+      :stay_runs_backward(stand) => "off-blocks is before on-blocks at stand {stand}"
+      :stay_outside_visit(stand) => "the stay at stand {stand} isn't between landing and take-off"
+      :stays_overlap(first, second) => "the stays at stands {first} and {second} overlap"
     }
   }
 }
 
+// True if an aircraft could have done what the records say.
+pub spec fn is_possible(records: Visit) -> Bool {
+  landing = records.arrival.runway_time
+  takeoff = records.departure.runway_time
+  stays = records.stands
+  landing < takeoff
+    and stays.size > 0
+    and stays.all(stay => landing <= stay.on_blocks <= stay.off_blocks <= takeoff)
+    and every later in 0..stays.size {
+      every earlier in 0..later {
+        stays[earlier].off_blocks <= stays[later].on_blocks
+          or stays[later].off_blocks <= stays[earlier].on_blocks
+      }
+    }
+}
+
 pub fn Visit.contradiction(self) -> Contradiction? {
+  claim (result is none) == is_possible(self)
+
   if @departure.runway_time <= @arrival.runway_time { return :departs_before_arrival }
+  if @stands.is_empty() { return :no_stand }
+
+  for at, stay in @stands {
+    if stay.off_blocks < stay.on_blocks { return :stay_runs_backward(stay.stand) }
+    if stay.on_blocks < @arrival.runway_time or stay.off_blocks > @departure.runway_time {
+      return :stay_outside_visit(stay.stand)
+    }
+
+    // An aircraft uses only a few stands, so every pair can be compared.
+    if @stands[..at].first_where(other => other.overlaps(stay)) is some(other) {
+      return :stays_overlap(other.stand, stay.stand)
+    }
+  }
+
   none
+}
+
+fn Stay.overlaps(self, other: Stay) -> Bool {
+  @on_blocks < other.off_blocks and other.on_blocks < @off_blocks
 }

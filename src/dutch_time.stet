@@ -1,0 +1,9 @@
+// The airport's wall clock.
+import zone
+
+// The rule since 1996. It's built in, so that an invoice doesn't depend on the machine's settings.
+fn netherlands() -> zone.Zone {
+  zone.parse_posix("CET-1CEST,M3.5.0,M10.5.0/3") else panic("that's a valid rule")
+}
+
+pub fn format(moment: Moment) -> Text { netherlands().format("%Y-%m-%d %H:%M:%S %Z", moment) }

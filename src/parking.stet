@@ -1,0 +1,66 @@
+// The charge for parking. One clock runs from the first on-blocks to the last off-blocks, and keeps
+// running under tow, so a visit gets its free time once.
+import ./invoice { Section }
+import ./lines { Line, Parking, Tonnes }
+import ./money { Count }
+import ./tariff { ParkingRates }
+import ./visit { Stay }
+
+// True if the stays, in any order, begin at `from` and end at `until`.
+pub spec fn spans(stays: [Stay], from: Moment, until: Moment) -> Bool {
+  stays.any(stay => stay.on_blocks == from)
+    and stays.any(stay => stay.off_blocks == until)
+    and stays.all(stay => from <= stay.on_blocks and stay.off_blocks <= until)
+}
+
+// How many periods have begun since the free time ran out.
+pub spec fn periods_owed(parked: Duration, rates: ParkingRates) -> Int {
+  late_micros = parked.micros() - rates.free_minutes * 60_000_000
+  if late_micros <= 0 { 0 } else { (late_micros - 1) / (rates.period_minutes * 60_000_000) + 1 }
+}
+
+fn started_periods(minutes: Count, rates: ParkingRates) -> Count {
+  if minutes <= rates.free_minutes { return 0 }
+  (minutes - rates.free_minutes).ceil_div(rates.period_minutes)
+}
+
+fn measure(stays: [Stay], tonnes: Tonnes, rates: ParkingRates) -> Parking {
+  proved require stays.size > 0, every stay in stays { stay.on_blocks <= stay.off_blocks }
+
+  first = stays.min_by(stay => stay.on_blocks) else never
+  last = stays.max_by(stay => stay.off_blocks) else never
+  minutes = (last.off_blocks - first.on_blocks).micros().ceil_div(60_000_000)
+
+  Parking {
+    from: first.on_blocks,
+    until: last.off_blocks,
+    minutes,
+    free_minutes: rates.free_minutes,
+    period_minutes: rates.period_minutes,
+    periods: started_periods(minutes, rates),
+    tonnes,
+    per_tonne: rates.per_tonne,
+  }
+}
+
+pub fn charges(stays: [Stay], tonnes: Tonnes, rates: ParkingRates) -> Section {
+  proved require stays.size > 0, every stay in stays { stay.on_blocks <= stay.off_blocks }
+
+  claim if succeeds {
+    every from: Moment, until: Moment {
+      if spans(stays, from, until) {
+        result.total.units == periods_owed(until - from, rates) * tonnes * rates.per_tonne.units
+      }
+    }
+  }
+
+  Section([Line(:parking(measure(stays, tonnes, rates)))])
+}
+
+// However an aircraft is towed about, it's billed like one that stood still for as long.
+pub proof fn towing_gains_nothing(towed: [Stay], still: Stay, tonnes: Tonnes, rates: ParkingRates) {
+  require spans(towed, still.on_blocks, still.off_blocks)
+  require every stay in towed { stay.on_blocks <= stay.off_blocks }
+
+  claim measure(towed, tonnes, rates) == measure([still], tonnes, rates)
+}
