@@ -18,15 +18,17 @@ Arrival        KL1142 from OSL
 Departure      KL1953 to TLL
   Weight       74 t x 5.25 (certified 73,708 kg)                       388.50
   Noise        class C: 12.5% of 388.50                                 48.56
+  Rebate       New route TLL: 500.00 a flight, at most 437.06         -437.06
   Passengers   88 local x 21.40                                      1,883.20
   Passengers   53 transfer x 9.15                                      484.95
+  Rebate       New route TLL: 25% of 2,368.15, at most 2,368.15       -592.04
   Bags         1 local x 1.90                                            1.90
   Bags         2 transfer x 3.20                                         6.40
-  Subtotal                                                           2,813.51
+  Subtotal                                                           1,784.41
 
 On the ground
   Parking      1 period of 60 min x 74 t x 0.35                         25.90
                parked 412 min, first 360 min free
                2027-04-06 08:14:00 CEST to 2027-04-06 15:06:00 CEST
 
-Total                                                                3,278.44
+Total                                                                2,249.34

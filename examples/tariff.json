@@ -25,5 +25,25 @@
     "local_bag": 1.90
   },
   "transfer_bag": 3.20,
-  "parking": { "free_minutes": 360, "period_minutes": 60, "per_tonne": 0.35 }
+  "parking": { "free_minutes": 360, "period_minutes": 60, "per_tonne": 0.35 },
+  "new_routes": [
+    {
+      "name": "New route TLL",
+      "airline": "KL",
+      "airport": "TLL",
+      "first_day": "2027-03-28",
+      "last_day": "2027-10-30",
+      "applies_to": "runway",
+      "offer": { "per_flight": 500.00 }
+    },
+    {
+      "name": "New route TLL",
+      "airline": "KL",
+      "airport": "TLL",
+      "first_day": "2027-03-28",
+      "last_day": "2027-10-30",
+      "applies_to": "passengers",
+      "offer": { "percent": 25 }
+    }
+  ]
 }

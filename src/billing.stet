@@ -1,13 +1,15 @@
 // The library's entry point. It reads no files and no clock, so the same records and tariff always
 // give the same invoice.
 import ./bags
-import ./invoice { FlightBill, Heading, Invoice }
-import ./noise
+import ./invoice { FlightBill, Heading, Invoice, Section }
+import ./lines { Tonnes }
+import ./noise { NoiseClass }
 import ./parking
 import ./passengers
+import ./rebates
 import ./runway
-import ./tariff { Tariff }
-import ./visit { Visit }
+import ./tariff { FlightRates, RouteRebate, Tariff }
+import ./visit { AirlineCode, Flight, Kilograms, Visit }
 
 // Fails with a `visit.Contradiction` if the records disagree, or with `money.TooLarge`.
 pub fn bill(prices: Tariff, records: Visit) -> Invoice uses nothing {
@@ -22,20 +24,19 @@ pub fn bill(prices: Tariff, records: Visit) -> Invoice uses nothing {
   rating = noise.rate(prices.noise, aircraft.noise)
   tonnes = runway.billed_tonnes(aircraft.max_takeoff_kg, prices.minimum_tonnes)
   handled = bags.identify(records.arrival.bag_scans, records.departure.bag_scans)
+  arrival_bags = handled.arrival_charges(prices.arrival.local_bag)
+  departure_bags = handled.departure_charges(prices.departure.local_bag, prices.transfer_bag)
 
-  arrival = FlightBill(
-    records.arrival,
-    runway.charges(aircraft.max_takeoff_kg, tonnes, rating.class, prices.arrival),
-    passengers.charges(records.arrival.passengers, prices.arrival),
-    handled.arrival_charges(prices.arrival.local_bag),
-  )
+  terms = Terms {
+    airline: records.airline,
+    max_takeoff_kg: aircraft.max_takeoff_kg,
+    tonnes,
+    class: rating.class,
+    new_routes: prices.new_routes,
+  }
 
-  departure = FlightBill(
-    records.departure,
-    runway.charges(aircraft.max_takeoff_kg, tonnes, rating.class, prices.departure),
-    passengers.charges(records.departure.passengers, prices.departure),
-    handled.departure_charges(prices.departure.local_bag, prices.transfer_bag),
-  )
+  arrival = terms.bill_flight(records.arrival, prices.arrival, arrival_bags)
+  departure = terms.bill_flight(records.departure, prices.departure, departure_bags)
 
   heading = Heading {
     reference: records.reference,
@@ -46,4 +47,28 @@ pub fn bill(prices: Tariff, records: Visit) -> Invoice uses nothing {
   }
 
   Invoice(heading, arrival, departure, parking.charges(records.stands, tonnes, prices.parking))
+}
+
+// What the arrival and the departure have in common.
+data Terms {
+  airline: AirlineCode,
+  max_takeoff_kg: Kilograms,
+  tonnes: Tonnes,
+  class: NoiseClass,
+  new_routes: [RouteRebate],
+}
+
+fn Terms.bill_flight(
+  self,
+  flight: Flight,
+  rates: FlightRates,
+  take bag_charges: Section,
+) -> FlightBill {
+  earned = rebates.earned_by(flight, @airline, @new_routes)
+  FlightBill(
+    flight,
+    earned.deduct(:runway, runway.charges(@max_takeoff_kg, @tonnes, @class, rates)),
+    earned.deduct(:passengers, passengers.charges(flight.passengers, rates)),
+    earned.deduct(:bags, bag_charges),
+  )
 }

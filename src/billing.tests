@@ -24,8 +24,8 @@ test "an aircraft without noise figures pays the default class's surcharge on bo
   var records = sample_visit()
   records.aircraft.noise = none
   billed = bill(sample_tariff(), records)
-  expect billed.arrival.runway.total == 485.44
-  expect billed.departure.runway.total == 621.60
+  expect billed.arrival.runway.charged == 485.44
+  expect billed.departure.runway.charged == 621.60
   expect printing.to_text(billed).contains("class D (the default: no noise figures)")
 }
 

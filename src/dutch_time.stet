@@ -1,4 +1,5 @@
 // The airport's wall clock.
+import time
 import zone
 
 // The rule since 1996. It's built in, so that an invoice doesn't depend on the machine's settings.
@@ -7,3 +8,5 @@ fn netherlands() -> zone.Zone {
 }
 
 pub fn format(moment: Moment) -> Text { netherlands().format("%Y-%m-%d %H:%M:%S %Z", moment) }
+
+pub fn date(moment: Moment) -> time.Date { netherlands().to_local(moment).date }

@@ -1,20 +1,31 @@
 // An invoice, whose types keep every total equal to the lines that it covers.
-import ./lines { Line }
+import ./lines { Line, Rebate }
 import ./money { Euro }
 import ./noise { Rating }
-import ./visit { AirlineCode, AirportCode, Name }
+import ./tariff { Offer }
+import ./visit { AirlineCode, AirportCode, Name, PassengerCounts }
 
 pub spec fn cents_in(items: [Line]) -> Int { items.sum(line => line.amount.units) }
 
-// The charges of one kind, such as a flight's runway charges.
-pub type Section { pub readonly charges: List<Line>, pub readonly total: Euro }
-  claim @total.units == cents_in(@charges)
-  claim @total >= 0
+// The charges of one kind, such as a flight's runway charges, and the rebates on them.
+pub type Section {
+  pub readonly charges: List<Line>,
+  pub readonly charged: Euro,
+  pub readonly rebates: List<Line>,  // Their amounts are negative.
+  pub readonly total: Euro,
+}
+  claim @charged.units == cents_in(@charges)
+  claim @total.units == cents_in(@charges) + cents_in(@rebates)
+  // Rebates never exceed the charges that they apply to, and never add to them.
+  claim 0 <= @total <= @charged
+  claim every rebate in @rebates { -@charged <= rebate.amount <= 0 }
 
 pub fn Section.new(take charges: List<Line>) -> Section {
   proved require cents_in(charges) >= 0
 
-  claim if succeeds { result.charges == old charges }
+  claim if succeeds {
+    result.charges == old charges and result.total == result.charged
+  }
 
   var total: Euro = 0
   for at, line in charges {
@@ -23,7 +34,19 @@ pub fn Section.new(take charges: List<Line>) -> Section {
     total = money.add(total, line.amount)
   }
 
-  Section { charges, total }
+  Section { charges, charged: total, rebates: [], total }
+}
+
+pub fn Section.grant(edit self, name: Name, offer: Offer, passengers: PassengerCounts) {
+  // The airline gets all of the offer that the charges can bear.
+  claim @total.units == max(old @total.units - lines.cents_offered(offer, passengers, @charged), 0)
+  claim @charges == old @charges
+  claim never panics
+
+  rebate = Rebate { name, offer, passengers, charged: @charged, limit: @total }
+  line = Line(:rebate(rebate)) catch _ { never }  // It's at most the total, so it fits.
+  @total += line.amount
+  @rebates.push(line)
 }
 
 // The charges for the arrival, or for the departure.

@@ -1,7 +1,8 @@
 // The lines of an invoice. A line's amount can only be worked out from its basis, so the two can't
 // disagree.
 import ./money { Count, Euro, Percent, Price }
-import ./visit { Kilograms, Name, Routing }
+import ./tariff { Offer }
+import ./visit { Kilograms, Name, PassengerCounts, Routing }
 
 pub type Basis =
   | weight(Weight)
@@ -11,6 +12,7 @@ pub type Basis =
   | bags(Items)
   | onward_bags(OnwardBags)  // listed so that every bag is accounted for, but not billed
   | parking(Parking)
+  | rebate(Rebate)
 
 pub type Tonnes = Int where it >= 1
 
@@ -31,6 +33,22 @@ pub data Parking {
   per_tonne: Price,
 }
 
+pub data Rebate {
+  name: Name,
+  offer: Offer,
+  passengers: PassengerCounts,
+  charged: Price,  // the charges that it applies to
+  limit: Price,    // what earlier rebates have left of them
+}
+
+pub spec fn cents_offered(offer: Offer, passengers: PassengerCounts, charged: Price) -> Int {
+  match offer {
+    :percent(percent) => money.cents_in_share(charged, percent)
+    :per_passenger(price) => (passengers.local + passengers.transfer) * price.units
+    :per_flight(price) => price.units
+  }
+}
+
 // What an airline gets when it checks a line by hand.
 pub spec fn cents_for(basis: Basis) -> Int {
   match basis {
@@ -40,6 +58,8 @@ pub spec fn cents_for(basis: Basis) -> Int {
     :passengers(items) | :bags(items) => items.count * items.price.units
     :onward_bags(_) => 0
     :parking(parking) => parking.periods * parking.tonnes * parking.per_tonne.units
+    :rebate(rebate) =>
+      -min(cents_offered(rebate.offer, rebate.passengers, rebate.charged), rebate.limit.units)
   }
 }
 
@@ -58,7 +78,18 @@ pub fn Line.new(take basis: Basis) -> Line {
     :onward_bags(_) => 0
     :parking(parking) =>
       money.times(money.times(parking.per_tonne, parking.periods), parking.tonnes)
+    :rebate(rebate) => -rebate.granted()
   }
 
   Line { basis, amount }
+}
+
+fn Rebate.granted(self) -> Price {
+  offered: i128 = match @offer {
+    :percent(percent) => money.share(@charged, percent).units
+    :per_passenger(price) => @passengers.total() * price.units
+    :per_flight(price) => price.units
+  }
+
+  if offered < @limit.units { Euro.units(Int(offered)) } else { @limit }
 }

@@ -110,3 +110,15 @@ test "a tag's short form is refused, so that it can't count as a second bag" wit
     expect_invalid("visit", "0074310001", "KL310001", message)
   })
 }
+
+test "a rebate that makes no sense is refused" with scenarios {
+  with_tool(() => {
+    expect_invalid(
+      "tariff",
+      "2027-10-30",
+      "2027-03-27",
+      `"new_routes[0]": last_day can't be before first_day`,
+    )
+    expect_invalid("tariff", ": 25 }", ": 101 }", `"new_routes[1].offer.percent": must be 0 to 100`)
+  })
+}

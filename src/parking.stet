@@ -27,6 +27,9 @@ fn started_periods(minutes: Count, rates: ParkingRates) -> Count {
 fn measure(stays: [Stay], tonnes: Tonnes, rates: ParkingRates) -> Parking {
   proved require stays.size > 0, every stay in stays { stay.on_blocks <= stay.off_blocks }
 
+  claim spans(stays, result.from, result.until)
+  claim result.periods == periods_owed(result.until - result.from, rates)
+
   first = stays.min_by(stay => stay.on_blocks) else never
   last = stays.max_by(stay => stay.off_blocks) else never
   minutes = (last.off_blocks - first.on_blocks).micros().ceil_div(60_000_000)

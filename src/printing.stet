@@ -2,7 +2,7 @@
 import unicode
 import ./dutch_time
 import ./invoice { FlightBill, Invoice, Section }
-import ./lines { Basis }
+import ./lines { Basis, Rebate }
 import ./money { Euro, Percent }
 import ./noise { Rating }
 
@@ -44,7 +44,7 @@ fn add_flight(edit rows: List<List<Text>>, title: Str, direction: Str, flight: F
 }
 
 fn add_section(edit rows: List<List<Text>>, section: Section) {
-  for line in section.charges {
+  for line in section.charges + section.rebates {
     rows.push(["  {label(line.basis)}", explain(line.basis), euros(line.amount)])
     if line.basis is :parking(parking) {
       rows.push(["", "parked {parking.minutes} min, first {parking.free_minutes} min free"])
@@ -61,6 +61,7 @@ fn label(basis: Basis) -> Text {
     :passengers(_) => "Passengers"
     :bags(_) | :onward_bags(_) => "Bags"
     :parking(_) => "Parking"
+    :rebate(_) => "Rebate"
   }
 }
 
@@ -81,6 +82,15 @@ fn explain(basis: Basis) -> Text {
       periods = "{parking.periods.with_noun("period", "periods")} of {parking.period_minutes} min"
       "{periods} x {parking.tonnes} t x {euros(parking.per_tonne)}"
     }
+    :rebate(rebate) => "{rebate.name}: {explain_offer(rebate)}, at most {euros(rebate.limit)}"
+  }
+}
+
+fn explain_offer(rebate: Rebate) -> Text {
+  match rebate.offer {
+    :percent(percent) => "{percentage(percent)} of {euros(rebate.charged)}"
+    :per_passenger(price) => "{rebate.passengers.total()} passengers x {euros(price)}"
+    :per_flight(price) => "{euros(price)} a flight"
   }
 }
 

@@ -1,8 +1,9 @@
 // The airport's prices.
 import json { Json }
-import ./money { Count, Price }
+import time
+import ./money { Count, Percent, Price }
 import ./noise { NoiseTariff }
-import ./visit { Name }
+import ./visit { AirlineCode, AirportCode, Name }
 
 pub data Tariff {
   name: Name,
@@ -12,6 +13,7 @@ pub data Tariff {
   departure: FlightRates,
   transfer_bag: Price,  // for the whole transfer, and billed to the departure
   parking: ParkingRates,
+  new_routes: List<RouteRebate> = [],
 }
 
 pub Tariff is Json
@@ -32,3 +34,20 @@ pub data ParkingRates {
 }
 
 pub type PeriodMinutes = Int where it >= 1, "must be at least 1"
+
+// A rebate on one airline's flights to and from one airport.
+pub data RouteRebate {
+  name: Name,
+  airline: AirlineCode,
+  airport: AirportCode,
+  first_day: time.Date,
+  last_day: time.Date,
+  applies_to: ChargeKind,
+  offer: Offer,
+} where first_day <= last_day, "last_day can't be before first_day"
+
+// Parking isn't among these, since it belongs to neither flight's route.
+pub type ChargeKind = runway | passengers | bags
+
+pub type Offer = percent(RebatePercent) | per_passenger(Price) | per_flight(Price)
+pub type RebatePercent = Percent where 0 <= it <= 100, "must be 0 to 100"

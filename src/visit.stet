@@ -50,6 +50,8 @@ pub type Routing = local | transfer
 // As counted at the gate.
 pub data PassengerCounts { local: Count, transfer: Count }
 
+pub fn PassengerCounts.total(self) -> i128 { i128(@local) + @transfer }
+
 // One reading of a tag in the baggage hall. A bag may be read any number of times.
 pub data Scan { tag: BagTag, routing: Routing }
 
