@@ -86,7 +86,7 @@ fn transfer_tags(scans: [Scan]) -> Set<BagTag> {
 
 pub fn Bags.arrival_charges(self, local_price: Price) -> Section {
   claim if succeeds {
-    result.total.units == @arriving_local.size * local_price.units
+    result.charged.units == @arriving_local.size * local_price.units
   }
 
   local = Items { routing: :local, count: @arriving_local.size, price: local_price }
@@ -95,7 +95,7 @@ pub fn Bags.arrival_charges(self, local_price: Price) -> Section {
 
 pub fn Bags.departure_charges(self, local_price: Price, transfer_price: Price) -> Section {
   claim if succeeds {
-    result.total.units
+    result.charged.units
       == @departing_local.size * local_price.units + @departing_transfer.size * transfer_price.units
   }
 

@@ -1,6 +1,7 @@
 // The library's entry point. It reads no files and no clock, so the same records and tariff always
 // give the same invoice.
 import ./bags
+import ./dutch_time
 import ./invoice { FlightBill, Heading, Invoice, Section }
 import ./lines { Tonnes }
 import ./noise { NoiseClass }
@@ -14,8 +15,37 @@ import ./visit { AirlineCode, Flight, Kilograms, Visit }
 // Fails with a `visit.Contradiction` if the records disagree, or with `money.TooLarge`.
 pub fn bill(prices: Tariff, records: Visit) -> Invoice uses nothing {
   claim (fails visit.Contradiction(_)) == not visit.is_possible(records)
+  claim never panics except [dutch_time.netherlands]
+
+  // Both flights are priced by the right class, each at its own rates.
   claim if succeeds {
-    noise.is_right_class(result.heading.noise.class, prices.noise, records.aircraft.noise)
+    class = result.heading.noise.class
+    weight = runway.billed_tonnes(records.aircraft.max_takeoff_kg, prices.minimum_tonnes)
+    noise.is_right_class(class, prices.noise, records.aircraft.noise)
+      and result.arrival.runway.charged.units == runway.cents_owed(weight, class, prices.arrival)
+      and result.departure.runway.charged.units
+        == runway.cents_owed(weight, class, prices.departure)
+  }
+
+  // Bags are charged by the tag, and not by the scan.
+  claim if succeeds {
+    tags = bags.identify(records.arrival.bag_scans, records.departure.bag_scans)
+    result.arrival.bags.charged.units == tags.arriving_local.size * prices.arrival.local_bag.units
+      and result.departure.bags.charged.units
+        == tags.departing_local.size * prices.departure.local_bag.units
+          + tags.departing_transfer.size * prices.transfer_bag.units
+  }
+
+  // Parking depends on when it began and ended, and not on the stands in between.
+  claim if succeeds {
+    weight = runway.billed_tonnes(records.aircraft.max_takeoff_kg, prices.minimum_tonnes)
+    every from: Moment, until: Moment {
+      if parking.spans(records.stands, from, until) {
+        result.parking.total.units
+          == parking.periods_owed(until - from, prices.parking) * weight
+            * prices.parking.per_tonne.units
+      }
+    }
   }
 
   if records.contradiction() is some(contradiction) { fail contradiction }

@@ -3,7 +3,7 @@ import time
 import zone
 
 // The rule since 1996. It's built in, so that an invoice doesn't depend on the machine's settings.
-fn netherlands() -> zone.Zone {
+pub fn netherlands() -> zone.Zone {
   zone.parse_posix("CET-1CEST,M3.5.0,M10.5.0/3") else panic("that's a valid rule")
 }
 

@@ -40,7 +40,7 @@ pub fn Section.new(take charges: List<Line>) -> Section {
 pub fn Section.grant(edit self, name: Name, offer: Offer, passengers: PassengerCounts) {
   // The airline gets all of the offer that the charges can bear.
   claim @total.units == max(old @total.units - lines.cents_offered(offer, passengers, @charged), 0)
-  claim @charges == old @charges
+  claim @charges == old @charges and @charged == old @charged
   claim never panics
 
   rebate = Rebate { name, offer, passengers, charged: @charged, limit: @total }

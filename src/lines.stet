@@ -43,7 +43,7 @@ pub data Rebate {
 
 pub spec fn cents_offered(offer: Offer, passengers: PassengerCounts, charged: Price) -> Int {
   match offer {
-    :percent(percent) => money.cents_in_share(charged, percent)
+    :percent(percent) => money.cents_in_share(charged.units, percent)
     :per_passenger(price) => (passengers.local + passengers.transfer) * price.units
     :per_flight(price) => price.units
   }
@@ -53,7 +53,7 @@ pub spec fn cents_offered(offer: Offer, passengers: PassengerCounts, charged: Pr
 pub spec fn cents_for(basis: Basis) -> Int {
   match basis {
     :weight(weight) => weight.tonnes * weight.per_tonne.units
-    :noise(noise) => money.cents_in_share(noise.weight_charge, noise.percent)
+    :noise(noise) => money.cents_in_share(noise.weight_charge.units, noise.percent)
     :minimum(top_up) => top_up.minimum.units - top_up.charged.units
     :passengers(items) | :bags(items) => items.count * items.price.units
     :onward_bags(_) => 0

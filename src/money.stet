@@ -29,14 +29,14 @@ pub fn times(price: Price, count: Count) -> Price {
 }
 
 // Rounds to the nearest cent, and half a cent away from zero.
-pub spec fn cents_in_share(price: Price, percent: Percent) -> Int {
-  exact = price.units * percent.units
+pub spec fn cents_in_share(cents: Int, percent: Percent) -> Int {
+  exact = cents * percent.units
   if exact >= 0 { (exact + 5000) / 10_000 } else { -((5000 - exact) / 10_000) }
 }
 
 pub fn share(price: Price, percent: Percent) -> Euro {
-  claim succeeds == fits(cents_in_share(price, percent))
-  claim if succeeds { result.units == cents_in_share(price, percent) }
+  claim succeeds == fits(cents_in_share(price.units, percent))
+  claim if succeeds { result.units == cents_in_share(price.units, percent) }
 
   price.mul_div(percent.units, 10_000, :half_up) else fail TooLarge {}
 }

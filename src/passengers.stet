@@ -6,7 +6,7 @@ import ./visit { PassengerCounts }
 
 pub fn charges(counts: PassengerCounts, rates: FlightRates) -> Section {
   claim if succeeds {
-    result.total.units
+    result.charged.units
       == counts.local * rates.local_passenger.units
         + counts.transfer * rates.transfer_passenger.units
   }

@@ -19,7 +19,7 @@ pub fn earned_by(flight: Flight, airline: AirlineCode, offered: [RouteRebate]) -
 }
 
 pub fn Earned.deduct(self, kind: ChargeKind, take section: Section) -> Section {
-  claim result.charges == (old section).charges
+  claim result.charges == (old section).charges and result.charged == (old section).charged
 
   for rebate in @rebates {
     if rebate.applies_to == kind { section.grant(rebate.name, rebate.offer, @passengers) }

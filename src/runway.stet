@@ -14,18 +14,19 @@ pub fn billed_tonnes(max_takeoff_kg: Kilograms, minimum_tonnes: Count) -> Tonnes
   max(max_takeoff_kg.ceil_div(1000), minimum_tonnes)
 }
 
+// The minimum is a floor, and never adds to a charge that has reached it.
+pub spec fn cents_owed(tonnes: Int, class: NoiseClass, rates: FlightRates) -> Int {
+  by_weight = rates.per_tonne.units * tonnes
+  max(by_weight + money.cents_in_share(by_weight, class.percent), rates.minimum_charge.units)
+}
+
 pub fn charges(
   max_takeoff_kg: Kilograms,
   tonnes: Tonnes,
   class: NoiseClass,
   rates: FlightRates,
 ) -> Section {
-  // The minimum is a floor, and never adds to a charge that has reached it.
-  claim if succeeds {
-    by_weight = rates.per_tonne * tonnes
-    with_noise = by_weight.units + money.cents_in_share(by_weight, class.percent)
-    result.total.units == max(with_noise, rates.minimum_charge.units)
-  }
+  claim if succeeds { result.charged.units == cents_owed(tonnes, class, rates) }
 
   weight = Line(:weight(Weight { max_takeoff_kg, tonnes, per_tonne: rates.per_tonne }))
   adjustment =
