@@ -1,4 +1,5 @@
 // An invoice, whose types keep every total equal to the lines that it covers.
+import json { Json }
 import ./lines { Line, Rebate }
 import ./money { Euro }
 import ./noise { Rating }
@@ -19,6 +20,8 @@ pub type Section {
   // Rebates never exceed the charges that they apply to, and never add to them.
   claim 0 <= @total <= @charged
   claim every rebate in @rebates { -@charged <= rebate.amount <= 0 }
+
+pub Section is Json
 
 pub fn Section.new(take charges: List<Line>) -> Section {
   proved require cents_in(charges) >= 0
@@ -60,6 +63,8 @@ pub type FlightBill {
 }
   claim @total.units == @runway.total.units + @passengers.total.units + @bags.total.units
 
+pub FlightBill is Json
+
 pub fn FlightBill.new(
   flight: visit.Flight,
   take runway: Section,
@@ -88,6 +93,8 @@ pub type Invoice {
   claim @total.units == @arrival.total.units + @departure.total.units + @parking.total.units
   // The airport never pays an airline for a visit.
   claim @total >= 0
+
+pub Invoice is Json
 
 pub fn Invoice.new(
   take heading: Heading,

@@ -1,5 +1,6 @@
 // The lines of an invoice. A line's amount can only be worked out from its basis, so the two can't
 // disagree.
+import json { Json }
 import ./money { Count, Euro, Percent, Price }
 import ./tariff { Offer }
 import ./visit { Kilograms, Name, PassengerCounts, Routing }
@@ -13,6 +14,8 @@ pub type Basis =
   | onward_bags(OnwardBags)  // listed so that every bag is accounted for, but not billed
   | parking(Parking)
   | rebate(Rebate)
+
+pub Basis is Json { tag = :member("type") }
 
 pub type Tonnes = Int where it >= 1
 
@@ -65,6 +68,8 @@ pub spec fn cents_for(basis: Basis) -> Int {
 
 pub type Line { pub readonly basis: Basis, pub readonly amount: Euro }
   claim @amount.units == cents_for(@basis)
+
+pub Line is Json
 
 pub fn Line.new(take basis: Basis) -> Line {
   claim succeeds == money.fits(cents_for(old basis))

@@ -1,4 +1,4 @@
-// turnaround TARIFF VISIT
+// turnaround [--json] TARIFF VISIT
 import cli
 import io
 import json { Json }
@@ -12,6 +12,7 @@ import ./visit { Visit }
 data Options {
   tariff: cli.File,  // the airport's tariff, in JSON
   visit: cli.File,   // the visit's records, in JSON
+  json: Bool,        // print the invoice as JSON
 }
 
 Options is cli.Cli { tariff as "TARIFF", visit as "VISIT" }
@@ -33,7 +34,8 @@ fn run(options: Options) {
     fail Failure { exit_code: 1, message: "can't bill this visit: {e}" }
   }
 
-  io.with_stdout(add => add(printing.to_text(invoice))) catch e {
+  output = if options.json { printing.to_json(invoice) } else { printing.to_text(invoice) }
+  io.with_stdout(add => add(output)) catch e {
     fail Failure { exit_code: 3, message: "the invoice is incomplete: {e}" }
   }
 }

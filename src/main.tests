@@ -1,6 +1,9 @@
 // These tests run the real command on a simulated machine.
+import json
 import server/scenarios { CommandResult, run_command, write_file }
-import ./samples { invoice_text, tariff_json, visit_json }
+import ./invoice { Invoice }
+import ./money
+import ./samples { invoice_text, sample_tariff, sample_visit, tariff_json, visit_json }
 
 fn with_tool(scene: fn()) {
   files = [("tariff.json", tariff_json), ("visit.json", visit_json)]
@@ -25,6 +28,17 @@ fn expect_invalid(what: Str, before: Str, after: Str, message: Str) {
 test "the sample's invoice" with scenarios {
   with_tool(() => {
     expect run_command("tariff.json visit.json") == CommandResult { stdout: invoice_text }
+  })
+}
+
+test "the JSON invoice reads back whole, but not once an amount has been changed" with scenarios {
+  with_tool(() => {
+    printed = run_command("--json tariff.json visit.json").stdout
+    expect json.parse(printed).at("total").decode<money.Euro>() == 2249.34
+    expect json.decode_strict<Invoice>(printed) == billing.bill(sample_tariff(), sample_visit())
+
+    amount = each("37.93", "-592.04", "2249.34")
+    expect json.try_decode<Invoice>(printed.replace(amount, "1.00")) is none
   })
 }
 

@@ -1,10 +1,13 @@
-// Writes an invoice for people to read.
+// Writes an invoice for people, or for other programs.
+import json
 import unicode
 import ./dutch_time
 import ./invoice { FlightBill, Invoice, Section }
 import ./lines { Basis, Rebate }
 import ./money { Euro, Percent }
 import ./noise { Rating }
+
+pub fn to_json(bill: Invoice) -> Text { json.pretty(json.encode(bill)) + "\n" }
 
 pub fn to_text(bill: Invoice) -> Text {
   heading = bill.heading
