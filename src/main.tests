@@ -136,3 +136,11 @@ test "a rebate that makes no sense is refused" with scenarios {
     expect_invalid("tariff", ": 25 }", ": 101 }", `"new_routes[1].offer.percent": must be 0 to 100`)
   })
 }
+
+test "a time that the invoice can't show is refused" with scenarios {
+  with_tool(() => {
+    late = each("+018000-04-06T15:20:00Z", "9999-12-31T23:00:00Z")
+    message = `"departure.runway_time": must be in the years 0 to 9999`
+    expect_invalid("visit", "2027-04-06T15:20:00+02:00", late, message)
+  })
+}

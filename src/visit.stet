@@ -1,5 +1,6 @@
 // What the billing office has gathered about one visit of one aircraft.
 import json { Json }
+import time
 import ./money { Count }
 
 // Codes are compared as text, so each has only one spelling.
@@ -12,6 +13,10 @@ fn is_code(text: Str, size: Int) -> Bool {
 
 pub type Name = Text where not it.is_blank(), "can't be blank"
 pub type Kilograms = Int where it >= 1, "must be at least 1"
+
+// The Dutch clock can't show a later or an earlier time, so the invoice would misstate it.
+pub type Time = Moment
+  where time.min_millis <= it.ms() <= time.max_millis - 3_600_000, "must be in the years 0 to 9999"
 
 pub data Visit {
   reference: Name,
@@ -39,7 +44,7 @@ pub type NoiseLevel = Decibels where 0 < it < 200, "must be above 0 and below 20
 pub data Flight {
   number: Name,
   airport: AirportCode,  // where an arrival came from, or where a departure goes
-  runway_time: Moment,
+  runway_time: Time,
   passengers: PassengerCounts,
   bag_scans: List<Scan>,
 }
@@ -61,7 +66,7 @@ pub type BagTag = Text
   where it.size == 10 and it.bytes.all(byte => byte.is_digit()), "must be the tag's 10 digits"
 
 // The time that the aircraft spent on one stand. Between two stays, it was under tow.
-pub data Stay { stand: Name, on_blocks: Moment, off_blocks: Moment }
+pub data Stay { stand: Name, on_blocks: Time, off_blocks: Time }
 
 // The ways in which a visit's records can disagree with each other.
 pub type Contradiction =
