@@ -16,3 +16,12 @@ SPEC.md gives no tariff and no record formats, so these were decided here. Each 
 4. An aircraft without noise figures takes the tariff's default class. One with figures takes the quietest class that they qualify for.
 5. Every amount follows from the basis that's shown beside it, and the total is the sum of those amounts, to the cent.
 6. Records that contradict each other are refused, and never billed by a guess.
+
+## Other rules
+- The tariff has no dates of its own. The caller chooses the one that's in force, and it prices the whole visit.
+- Airlines and airports go by their IATA codes in capitals, and bags by their tags' ten digits. Other spellings are refused.
+- A time needs its UTC offset, and has to be in the years 0 to 9999. The printed invoice shows Dutch time, and the JSON one UTC.
+- Noise figures come as all three points or not at all, each above 0 and below 200 EPNdB.
+- A stay that's listed twice overlaps itself, and is refused. A rebate that's listed twice is granted twice, as far as the charges go.
+- Rebates are taken in the tariff's order. A percentage is of the charges before any rebate, and `per_passenger` counts local and transferring passengers alike.
+- Passenger, bag and parking lines are shown even when they come to nothing, and so is an earned rebate with nothing left to apply to.

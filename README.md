@@ -1,6 +1,64 @@
 # Aircraft turnaround charges
 
-A library that bills an airline for one airport visit, and a small command that drives it.
+A library that bills an airline for one visit to a Dutch airport, and a small command that drives it. It takes the tariff and the visit's records, and gives an invoice in euros with the basis of every charge.
+
+## Running it
 
     stet build
     tmp/main examples/tariff.json examples/visit.json
+    tmp/main --json examples/tariff.json examples/visit.json
+
+The first run prints [examples/invoice.txt](examples/invoice.txt). The example [tariff](examples/tariff.json), whose prices are made up, and [visit](examples/visit.json) show every field. You may leave out `minimum_tonnes`, `minimum_charge`, `new_routes` and the aircraft's `noise`. An unknown field is refused.
+
+The command exits with 1 if it refuses the tariff or the records, 2 for a wrong command line or a file that it can't read, and 3 if the invoice couldn't be written.
+
+## Using the library
+
+The library is everything in src/ but main.stet. From a module beside it:
+
+```stet
+import json
+import ./billing
+import ./printing
+import ./tariff { Tariff }
+import ./visit { Visit }
+
+pub fn invoice_for(tariff_json: Str, visit_json: Str) -> Text {
+  prices = json.decode_strict<Tariff>(tariff_json)
+  records = json.decode_strict<Visit>(visit_json)
+  printing.to_text(billing.bill(prices, records))
+}
+```
+
+A `Tariff` and a `Visit` are plain records, which you can also build in code. `bill` returns an `Invoice` (src/invoice.stet), or fails with a `visit.Contradiction` or `money.TooLarge`.
+
+## How a visit is priced
+
+The arrival and the departure each have their own rates. [NOTES.md](NOTES.md) has the choices that the airport should confirm.
+
+| Charge | Rule |
+|-|-|
+| Weight | `per_tonne` for each started tonne of the maximum take-off weight, and for at least `minimum_tonnes`. |
+| Noise | The class's `percent` of the weight charge, which is a discount if it's negative. The aircraft's margin is its three certified limits less its three levels, and it takes the first class whose `min_margin` it reaches. The classes run from the quietest, and the last has no `min_margin`. An aircraft without figures takes `default_class`. |
+| Minimum | Raises weight and noise together to `minimum_charge`. |
+| Passengers | The gate's local and transfer counts, each at its own rate. |
+| Bags | Each tag counts once. A bag transfers if any scan says so, or if it's on both flights. The flight that takes it away pays `transfer_bag`, and the one that brought it pays nothing. Any other bag pays its flight's `local_bag`. |
+| Parking | From the first on-blocks to the last off-blocks, towing included. After `free_minutes`, each started period costs `per_tonne` for the same tonnes as the weight charge. |
+| Rebates | For one airline's flights to or from one airport, from `first_day` through `last_day` in Dutch time. Each offers a `percent`, or an amount `per_passenger` or `per_flight`, off that flight's `runway` (weight, noise and minimum), `passengers` or `bags` charges. What those charges can't cover is lost. |
+
+Prices are in whole cents. A percentage is rounded on its own line to the nearest cent, with half a cent going away from zero.
+
+## What's proved, and what's tested
+
+Proved of every invoice that `bill` returns:
+- No bag is billed twice on it, however often it was scanned, and every departing bag is billed. An arriving bag that was scanned as a transfer and doesn't leave on this aircraft isn't billed at all.
+- Parking follows the rule above, so an aircraft that's towed pays the same as one that stood still for as long.
+- Rebates, alone or together, never exceed the charges that they apply to, and the total is never negative.
+- The noise class is the default if there are no figures, and otherwise the quietest that they qualify for. Both runway charges follow the rules above for that class.
+- Each line's amount follows from the numbers in its basis, and each total is the sum of its lines.
+
+It's also proved that `bill` reports a contradiction exactly when the take-off isn't after the landing, there's no stand, or a stay runs backward, overlaps another or lies outside the visit. It can't crash, as long as its built-in rule for Dutch time can be read, which is tested.
+
+Only tested, by examples and against a separate model on generated visits: which rebates a flight earns, that each flight's passengers get that flight's rates, and that ordinary amounts aren't refused as too large. Reading and printing are tested by examples, and on a visit with a million scans.
+
+The range of each value, and the order of the noise classes, are checked as they're read from JSON. Code that builds a record with a value out of range panics there.
