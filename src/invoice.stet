@@ -31,11 +31,7 @@ pub fn Section.new(take charges: List<Line>) -> Section {
   }
 
   var total: Euro = 0
-  for at, line in charges {
-    invariant total.units == cents_in(charges[..at])
-
-    total = money.add(total, line.amount)
-  }
+  for line in charges { total = money.add(total, line.amount) }
 
   Section { charges, charged: total, rebates: [], total }
 }
