@@ -121,7 +121,20 @@ test "doubtful noise figures are refused, and not taken for missing ones" with s
 test "a tag's short form is refused, so that it can't count as a second bag" with scenarios {
   with_tool(() => {
     message = `"arrival.bag_scans[0].tag": must be the tag's 10 digits`
-    expect_invalid("visit", "0074310001", "KL310001", message)
+    expect_invalid("visit", "0074310001", each("KL310001", "  KL310001", "00KL310001"), message)
+  })
+}
+
+test "a misspelled airport or airline is refused, so that it can't miss its rebate" with scenarios {
+  with_tool(() => {
+    code = each("tll", "T1L", "TL ", "EETN")
+    airport = "must be an IATA airport code, such as OSL"
+    expect_invalid("visit", "TLL", code, "\"departure.airport\": {airport}")
+    expect_invalid("tariff", "TLL", code, "\"new_routes[0].airport\": {airport}")
+
+    airline = "must be an IATA airline code, such as KL"
+    expect_invalid("visit", `"KL"`, `"74"`, "\"airline\": {airline}")
+    expect_invalid("tariff", `"KL"`, `"kl"`, "\"new_routes[0].airline\": {airline}")
   })
 }
 

@@ -3,12 +3,19 @@ import json { Json }
 import time
 import ./money { Count }
 
-// Codes are compared as text, so each has only one spelling.
-pub type AirlineCode = Text where is_code(it, 2), "must be an IATA airline code, such as KL"
-pub type AirportCode = Text where is_code(it, 3), "must be an IATA airport code, such as OSL"
+// Codes are compared as text, so each has only one spelling. Any other would miss its rebates.
+pub type AirlineCode = Text where is_airline_code(it), "must be an IATA airline code, such as KL"
+pub type AirportCode = Text where is_airport_code(it), "must be an IATA airport code, such as OSL"
 
-fn is_code(text: Str, size: Int) -> Bool {
-  text.size == size and text.bytes.all(byte => byte is 'A'..='Z' | '0'..='9')
+// One of the two may be a digit, as in U2 or 9W.
+fn is_airline_code(text: Str) -> Bool {
+  text.size == 2
+    and text.bytes.all(byte => byte is 'A'..='Z' | '0'..='9')
+    and text.bytes.any(byte => byte is 'A'..='Z')
+}
+
+fn is_airport_code(text: Str) -> Bool {
+  text.size == 3 and text.bytes.all(byte => byte is 'A'..='Z')
 }
 
 pub type Name = Text where not it.is_blank(), "can't be blank"
