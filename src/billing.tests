@@ -59,3 +59,11 @@ test "a visit without a stand is refused, and not taken to have parked for free"
     stands: [],
   }) fails visit.Contradiction.no_stand
 }
+
+test "a stay that's listed twice is refused, even if it took no time" {
+  var records = sample_visit()
+  records.stands[0].off_blocks = records.stands[0].on_blocks + each(0s, 1h)
+  expect bill(sample_tariff(), records) succeeds
+  records.stands.push(records.stands[0])
+  expect bill(sample_tariff(), records) fails visit.Contradiction.stays_overlap("D7", "D7")
+}

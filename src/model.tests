@@ -202,8 +202,8 @@ fn figures(margin: Few) -> NoiseFigures {
 fn World.to_visit(self, lists_stands_backward: Bool) -> Visit {
   landing = moment("{date(1)}T00:00:00+02:00") + landing_minute * 1m
   var stands = List<Stay>(), now = landing + 1m
-  for stop in @stops() {
-    stands.push(Stay { stand: "D7", on_blocks: now, off_blocks: now + stop.parked * 1m })
+  for at, stop in @stops() {
+    stands.push(Stay { stand: "D{at}", on_blocks: now, off_blocks: now + stop.parked * 1m })
     now += (stop.parked + stop.towed) * 1m
   }
 

@@ -105,8 +105,9 @@ pub spec fn is_possible(records: Visit) -> Bool {
     and stays.all(stay => landing <= stay.on_blocks <= stay.off_blocks <= takeoff)
     and every later in 0..stays.size {
       every earlier in 0..later {
-        stays[earlier].off_blocks <= stays[later].on_blocks
-          or stays[later].off_blocks <= stays[earlier].on_blocks
+        stays[earlier] != stays[later]
+          and (stays[earlier].off_blocks <= stays[later].on_blocks
+            or stays[later].off_blocks <= stays[earlier].on_blocks)
       }
     }
 }
@@ -132,6 +133,7 @@ pub fn Visit.contradiction(self) -> Contradiction? {
   none
 }
 
+// A stay overlaps itself even if it took no time.
 fn Stay.overlaps(self, other: Stay) -> Bool {
-  @on_blocks < other.off_blocks and other.on_blocks < @off_blocks
+  self == other or (@on_blocks < other.off_blocks and other.on_blocks < @off_blocks)
 }
