@@ -67,3 +67,12 @@ test "a stay that's listed twice is refused, even if it took no time" {
   records.stands.push(records.stands[0])
   expect bill(sample_tariff(), records) fails visit.Contradiction.stays_overlap("D7", "D7")
 }
+
+test "the printed times show a fraction of a second that begins a period" {
+  var records = sample_visit()
+  records.stands[2].off_blocks = records.stands[0].on_blocks + 6h + 1ms
+  printed = printing.to_text(bill(sample_tariff(), records))
+  expect printed.contains("1 period of 60 min")
+  expect printed.contains("parked 361 min, first 360 min free")
+  expect printed.contains("2027-04-06 08:14:00 CEST to 2027-04-06 14:14:00.001 CEST")
+}

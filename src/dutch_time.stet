@@ -7,6 +7,7 @@ pub fn netherlands() -> zone.Zone {
   zone.parse_posix("CET-1CEST,M3.5.0,M10.5.0/3") else panic("that's a valid rule")
 }
 
-pub fn format(moment: Moment) -> Text { netherlands().format("%Y-%m-%d %H:%M:%S %Z", moment) }
+// Shows any fraction of a second, since that can begin another period of parking.
+pub fn format(moment: Moment) -> Text { netherlands().format("%Y-%m-%d %H:%M:%S%.f %Z", moment) }
 
 pub fn date(moment: Moment) -> time.Date { netherlands().to_local(moment).date }
