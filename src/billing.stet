@@ -1,5 +1,6 @@
 // The library's entry point. It reads no files and no clock, so the same records and tariff always
 // give the same invoice.
+import time
 import ./bags
 import ./dutch_time
 import ./invoice { FlightBill, Heading, Invoice, Section }
@@ -11,6 +12,26 @@ import ./rebates
 import ./runway
 import ./tariff { FlightRates, RouteRebate, Tariff }
 import ./visit { AirlineCode, Flight, Kilograms, Visit }
+
+// True if the flight has the rebates that it earned on `day`, each on its own kind of charge.
+spec fn has_its_rebates(
+  billed: FlightBill,
+  flight: Flight,
+  day: time.Date,
+  airline: AirlineCode,
+  offered: [RouteRebate],
+) -> Bool {
+  opaque
+  earned = rebates.due(offered, airline, flight.airport, day)
+  rebates.are_deducted(earned, flight.passengers, :runway, billed.runway)
+    and rebates.are_deducted(earned, flight.passengers, :passengers, billed.passengers)
+    and rebates.are_deducted(earned, flight.passengers, :bags, billed.bags)
+}
+
+spec fn is_paid_in_full(billed: FlightBill) -> Bool {
+  billed.total.units
+    == billed.runway.charged.units + billed.passengers.charged.units + billed.bags.charged.units
+}
 
 // Fails with a `visit.Contradiction` if the records disagree, or with `money.TooLarge`.
 pub fn bill(prices: Tariff, records: Visit) -> Invoice uses nothing {
@@ -46,6 +67,21 @@ pub fn bill(prices: Tariff, records: Visit) -> Invoice uses nothing {
             * prices.parking.per_tonne.units
       }
     }
+  }
+
+  // Each flight gets the rebates for its own route and day, and parking gets none.
+  claim if succeeds {
+    Visit { airline, arrival, departure, .. } = records
+    landed = dutch_time.date(arrival.runway_time)
+    took_off = dutch_time.date(departure.runway_time)
+    has_its_rebates(result.arrival, arrival, landed, airline, prices.new_routes)
+      and has_its_rebates(result.departure, departure, took_off, airline, prices.new_routes)
+      and result.parking.rebates.is_empty()
+  }
+
+  // No money goes to an airline that the tariff offers nothing.
+  claim if succeeds and prices.new_routes.all(rebate => rebate.airline != records.airline) {
+    is_paid_in_full(result.arrival) and is_paid_in_full(result.departure)
   }
 
   if records.contradiction() is some(contradiction) { fail contradiction }
@@ -94,6 +130,22 @@ fn Terms.bill_flight(
   rates: FlightRates,
   take bag_charges: Section,
 ) -> FlightBill {
+  proved require bag_charges.rebates.is_empty()
+
+  claim if succeeds {
+    has_its_rebates(result, flight, dutch_time.date(flight.runway_time), @airline, @new_routes)
+  }
+
+  claim if succeeds and @new_routes.all(rebate => rebate.airline != @airline) {
+    is_paid_in_full(result)
+  }
+
+  claim if succeeds {
+    result.runway.charged.units == runway.cents_owed(@tonnes, @class, rates)
+  }
+
+  claim if succeeds { result.bags.charged == (old bag_charges).charged }
+
   earned = rebates.earned_by(flight, @airline, @new_routes)
   FlightBill(
     flight,

@@ -20,6 +20,13 @@ pub type Section {
   // Rebates never exceed the charges that they apply to, and never add to them.
   claim 0 <= @total <= @charged
   claim every rebate in @rebates { -@charged <= rebate.amount <= 0 }
+  // A rebate's basis has these charges, and what the rebates above it have left of them.
+  // allow(slow-guard): a section has only a few rebates, and only reading one back tests this.
+  claim every at, line in @rebates {
+    line.basis is :rebate(rebate)
+      and rebate.charged == @charged
+      and rebate.limit.units == @charged.units + cents_in(@rebates[..at])
+  }
 
 pub Section is Json
 
@@ -27,7 +34,7 @@ pub fn Section.new(take charges: List<Line>) -> Section {
   proved require cents_in(charges) >= 0
 
   claim if succeeds {
-    result.charges == old charges and result.total == result.charged
+    result.charges == old charges and result.rebates.is_empty() and result.total == result.charged
   }
 
   var total: Euro = 0
@@ -98,7 +105,12 @@ pub fn Invoice.new(
   take departure: FlightBill,
   take parking: Section,
 ) -> Invoice {
-  claim if succeeds { result.heading == old heading }
+  claim if succeeds {
+    result.heading == old heading
+      and result.arrival == old arrival
+      and result.departure == old departure
+      and result.parking == old parking
+  }
 
   total = money.add(money.add(arrival.total, departure.total), parking.total)
   Invoice { heading, arrival, departure, parking, total }

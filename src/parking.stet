@@ -49,6 +49,7 @@ fn measure(stays: [Stay], tonnes: Tonnes, rates: ParkingRates) -> Parking {
 pub fn charges(stays: [Stay], tonnes: Tonnes, rates: ParkingRates) -> Section {
   proved require stays.size > 0, every stay in stays { stay.on_blocks <= stay.off_blocks }
 
+  claim if succeeds { result.rebates.is_empty() }
   claim if succeeds {
     every from: Moment, until: Moment {
       if spans(stays, from, until) {

@@ -1,13 +1,53 @@
 // Finds the new-route rebates that a flight has earned, and deducts them.
+import time
 import ./dutch_time
 import ./invoice { Section }
+import ./lines
 import ./tariff { ChargeKind, RouteRebate }
-import ./visit { AirlineCode, Flight, PassengerCounts }
+import ./visit { AirlineCode, AirportCode, Flight, PassengerCounts }
+
+// The rebates for an airline's flight to or from an airport on a day, in the tariff's order.
+pub spec fn due(
+  offered: [RouteRebate],
+  airline: AirlineCode,
+  airport: AirportCode,
+  day: time.Date,
+) -> [RouteRebate] {
+  offered.filter(rebate => {
+    rebate.airline == airline
+      and rebate.airport == airport
+      and not (day < rebate.first_day or rebate.last_day < day)
+  })
+}
+
+// True if the section has a line for each of these rebates that's of its kind, and no other, and
+// they take off all that they offer as far as the charges go.
+pub spec fn are_deducted(
+  earned: [RouteRebate],
+  passengers: PassengerCounts,
+  kind: ChargeKind,
+  section: Section,
+) -> Bool {
+  opaque
+  applicable = earned.filter(rebate => rebate.applies_to == kind)
+  offered = applicable.sum(rebate => lines.cents_offered(rebate.offer, passengers, section.charged))
+  section.total.units == max(section.charged.units - offered, 0)
+    and section.rebates.size == applicable.size
+    and every at, line in section.rebates {
+      line.basis is :rebate(shown)
+        and shown.name == applicable[at].name
+        and shown.offer == applicable[at].offer
+        and shown.passengers == passengers
+    }
+}
 
 pub type Earned { rebates: List<RouteRebate>, passengers: PassengerCounts }
 
 // Each flight is judged by its own route, and by the day of its own landing or take-off.
 pub fn earned_by(flight: Flight, airline: AirlineCode, offered: [RouteRebate]) -> Earned {
+  claim result.rebates == due(offered, airline, flight.airport, dutch_time.date(flight.runway_time))
+  claim result.passengers == flight.passengers
+
   day = dutch_time.date(flight.runway_time)
   rebates = offered.filter(rebate => {
     rebate.airline == airline
@@ -19,7 +59,10 @@ pub fn earned_by(flight: Flight, airline: AirlineCode, offered: [RouteRebate]) -
 }
 
 pub fn Earned.deduct(self, kind: ChargeKind, take section: Section) -> Section {
+  proved require section.rebates.is_empty()
+
   claim result.charges == (old section).charges and result.charged == (old section).charged
+  claim are_deducted(@rebates, @passengers, kind, result)
 
   for rebate in @rebates {
     if rebate.applies_to == kind { section.grant(rebate.name, rebate.offer, @passengers) }
