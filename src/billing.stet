@@ -48,6 +48,14 @@ pub fn bill(prices: Tariff, records: Visit) -> Invoice uses nothing {
         == runway.cents_owed(weight, class, prices.departure)
   }
 
+  // Each flight's passengers are billed at that flight's rates.
+  claim if succeeds {
+    passengers.are_billed(result.arrival.passengers, records.arrival.passengers, prices.arrival)
+      and passengers.are_billed(
+        result.departure.passengers, records.departure.passengers, prices.departure,
+      )
+  }
+
   // Bags are charged by the tag, and not by the scan.
   claim if succeeds {
     tags = bags.identify(records.arrival.bag_scans, records.departure.bag_scans)
@@ -142,6 +150,10 @@ fn Terms.bill_flight(
 
   claim if succeeds {
     result.runway.charged.units == runway.cents_owed(@tonnes, @class, rates)
+  }
+
+  claim if succeeds {
+    passengers.are_billed(result.passengers, flight.passengers, rates)
   }
 
   claim if succeeds { result.bags.charged == (old bag_charges).charged }

@@ -1,6 +1,6 @@
 // An invoice, whose types keep every total equal to the lines that it covers.
 import json { Json }
-import ./lines { Line, Rebate }
+import ./lines { Basis, Line, Rebate }
 import ./money { Euro }
 import ./noise { Rating }
 import ./tariff { Offer }
@@ -29,6 +29,8 @@ pub type Section {
   }
 
 pub Section is Json
+
+pub spec fn Section.bases(self) -> [Basis] { @charges.map(line => line.basis) }
 
 pub fn Section.new(take charges: List<Line>) -> Section {
   proved require cents_in(charges) >= 0
