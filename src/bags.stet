@@ -3,7 +3,7 @@
 // A transferring bag is scanned on two aircraft, which are billed apart. So that it's billed once,
 // only the flight that takes it away pays for it.
 import ./invoice { Section }
-import ./lines { Items, Line, OnwardBags }
+import ./lines { Basis, Items, Line, OnwardBags }
 import ./money { Price }
 import ./visit { BagTag, Scan }
 
@@ -84,7 +84,22 @@ fn transfer_tags(scans: [Scan]) -> Set<BagTag> {
   tags(scans.filter(scan => scan.routing == :transfer))
 }
 
+pub spec fn Bags.arrival_bases(self, local_price: Price) -> [Basis] {
+  [
+    :bags(Items { routing: :local, count: @arriving_local.size, price: local_price }),
+    :onward_bags(OnwardBags { count: @onward.size }),
+  ]
+}
+
+pub spec fn Bags.departure_bases(self, local_price: Price, transfer_price: Price) -> [Basis] {
+  [
+    :bags(Items { routing: :local, count: @departing_local.size, price: local_price }),
+    :bags(Items { routing: :transfer, count: @departing_transfer.size, price: transfer_price }),
+  ]
+}
+
 pub fn Bags.arrival_charges(self, local_price: Price) -> Section {
+  claim if succeeds { result.bases() == @arrival_bases(local_price) }
   claim if succeeds {
     result.charged.units == @arriving_local.size * local_price.units
   }
@@ -94,6 +109,10 @@ pub fn Bags.arrival_charges(self, local_price: Price) -> Section {
 }
 
 pub fn Bags.departure_charges(self, local_price: Price, transfer_price: Price) -> Section {
+  claim if succeeds {
+    result.bases() == @departure_bases(local_price, transfer_price)
+  }
+
   claim if succeeds {
     result.charged.units
       == @departing_local.size * local_price.units + @departing_transfer.size * transfer_price.units

@@ -28,6 +28,10 @@ spec fn has_its_rebates(
     and rebates.are_deducted(earned, flight.passengers, :bags, billed.bags)
 }
 
+spec fn names(billed: FlightBill, flight: Flight) -> Bool {
+  billed.number == flight.number and billed.airport == flight.airport
+}
+
 spec fn is_paid_in_full(billed: FlightBill) -> Bool {
   billed.total.units
     == billed.runway.charged.units + billed.passengers.charged.units + billed.bags.charged.units
@@ -85,6 +89,34 @@ pub fn bill(prices: Tariff, records: Visit) -> Invoice uses nothing {
     has_its_rebates(result.arrival, arrival, landed, airline, prices.new_routes)
       and has_its_rebates(result.departure, departure, took_off, airline, prices.new_routes)
       and result.parking.rebates.is_empty()
+  }
+
+  // The heading and each basis show the records' facts and the tariff's rates.
+  claim if succeeds {
+    heading = result.heading
+    heading.reference == records.reference
+      and heading.airline == records.airline
+      and heading.registration == records.aircraft.registration
+      and heading.tariff == prices.name
+      and noise.is_right_margin(heading.noise.margin, records.aircraft.noise)
+      and names(result.arrival, records.arrival)
+      and names(result.departure, records.departure)
+  }
+
+  claim if succeeds {
+    kilograms = records.aircraft.max_takeoff_kg
+    weight = runway.billed_tonnes(kilograms, prices.minimum_tonnes)
+    class = result.heading.noise.class
+    runway.is_shown(result.arrival.runway, kilograms, weight, class, prices.arrival)
+      and runway.is_shown(result.departure.runway, kilograms, weight, class, prices.departure)
+      and parking.is_shown(result.parking, records.stands, weight, prices.parking)
+  }
+
+  claim if succeeds {
+    tags = bags.identify(records.arrival.bag_scans, records.departure.bag_scans)
+    result.arrival.bags.bases() == tags.arrival_bases(prices.arrival.local_bag)
+      and result.departure.bags.bases()
+        == tags.departure_bases(prices.departure.local_bag, prices.transfer_bag)
   }
 
   // No money goes to an airline that the tariff offers nothing.
@@ -157,6 +189,11 @@ fn Terms.bill_flight(
   }
 
   claim if succeeds { result.bags.charged == (old bag_charges).charged }
+  claim if succeeds {
+    names(result, flight)
+      and runway.is_shown(result.runway, @max_takeoff_kg, @tonnes, @class, rates)
+      and result.bags.charges == (old bag_charges).charges
+  }
 
   earned = rebates.earned_by(flight, @airline, @new_routes)
   FlightBill(

@@ -63,6 +63,12 @@ pub spec fn is_right_class(class: NoiseClass, rules: NoiseTariff, figures: Noise
   }
 }
 
+// The margin is negative for an aircraft that's over its limits.
+pub spec fn is_right_margin(margin: Margin?, figures: NoiseFigures?) -> Bool {
+  certified = figures else return margin is none
+  margin is some(shown) and shown.units == tenths_below_limits(certified)
+}
+
 fn cumulative_margin(figures: NoiseFigures) -> Margin {
   claim result.units == tenths_below_limits(figures)
 
@@ -74,7 +80,7 @@ fn margin_at(point: NoisePoint) -> Margin { point.limit - point.level }
 pub fn rate(rules: NoiseTariff, figures: NoiseFigures?) -> Rating {
   claim never panics
   claim is_right_class(result.class, rules, figures)
-  claim (result.margin is none) == (figures is none)
+  claim is_right_margin(result.margin, figures)
 
   certified = figures else {
     class = rules.classes.first_where(class => class.name == rules.default_class) else never

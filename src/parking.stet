@@ -19,6 +19,22 @@ pub spec fn periods_owed(parked: Duration, rates: ParkingRates) -> Int {
   if late_micros <= 0 { 0 } else { (late_micros - 1) / (rates.period_minutes * 60_000_000) + 1 }
 }
 
+// True if the basis has the stays' times and the tariff's rates, and its periods follow from them.
+spec fn describes(shown: Parking, stays: [Stay], tonnes: Tonnes, rates: ParkingRates) -> Bool {
+  parked = shown.until - shown.from
+  spans(stays, shown.from, shown.until)
+    and (shown.minutes - 1) * 60_000_000 < parked.micros() <= shown.minutes * 60_000_000
+    and shown.periods == periods_owed(parked, rates)
+    and shown.free_minutes == rates.free_minutes
+    and shown.period_minutes == rates.period_minutes
+    and shown.tonnes == tonnes
+    and shown.per_tonne == rates.per_tonne
+}
+
+pub spec fn is_shown(section: Section, stays: [Stay], tonnes: Tonnes, rates: ParkingRates) -> Bool {
+  section.bases() is [:parking(shown)] and describes(shown, stays, tonnes, rates)
+}
+
 fn started_periods(minutes: Count, rates: ParkingRates) -> Count {
   if minutes <= rates.free_minutes { return 0 }
   (minutes - rates.free_minutes).ceil_div(rates.period_minutes)
@@ -27,8 +43,7 @@ fn started_periods(minutes: Count, rates: ParkingRates) -> Count {
 fn measure(stays: [Stay], tonnes: Tonnes, rates: ParkingRates) -> Parking {
   proved require stays.size > 0, every stay in stays { stay.on_blocks <= stay.off_blocks }
 
-  claim spans(stays, result.from, result.until)
-  claim result.periods == periods_owed(result.until - result.from, rates)
+  claim describes(result, stays, tonnes, rates)
 
   first = stays.min_by(stay => stay.on_blocks) else never
   last = stays.max_by(stay => stay.off_blocks) else never
@@ -49,7 +64,10 @@ fn measure(stays: [Stay], tonnes: Tonnes, rates: ParkingRates) -> Parking {
 pub fn charges(stays: [Stay], tonnes: Tonnes, rates: ParkingRates) -> Section {
   proved require stays.size > 0, every stay in stays { stay.on_blocks <= stay.off_blocks }
 
-  claim if succeeds { result.rebates.is_empty() }
+  claim if succeeds {
+    is_shown(result, stays, tonnes, rates) and result.rebates.is_empty()
+  }
+
   claim if succeeds {
     every from: Moment, until: Moment {
       if spans(stays, from, until) {

@@ -20,6 +20,32 @@ pub spec fn cents_owed(tonnes: Int, class: NoiseClass, rates: FlightRates) -> In
   max(by_weight + money.cents_in_share(by_weight, class.percent), rates.minimum_charge.units)
 }
 
+// True if the section shows this weight and class, and a minimum only where that adds something.
+pub spec fn is_shown(
+  section: Section,
+  max_takeoff_kg: Kilograms,
+  tonnes: Tonnes,
+  class: NoiseClass,
+  rates: FlightRates,
+) -> Bool {
+  opaque
+  bases = section.bases()
+  [:weight(weight), :noise(noise), ..] = bases else return false
+  by_weight = rates.per_tonne.units * tonnes
+  adjusted = by_weight + money.cents_in_share(by_weight, class.percent)
+  weight == Weight { max_takeoff_kg, tonnes, per_tonne: rates.per_tonne }
+    and noise.class == class.name
+    and noise.percent == class.percent
+    and noise.weight_charge.units == by_weight
+    and if adjusted >= rates.minimum_charge.units {
+      bases.size == 2
+    } else {
+      bases is [_, _, :minimum(top_up)]
+        and top_up.minimum == rates.minimum_charge
+        and top_up.charged.units == adjusted
+    }
+}
+
 pub fn charges(
   max_takeoff_kg: Kilograms,
   tonnes: Tonnes,
@@ -27,6 +53,7 @@ pub fn charges(
   rates: FlightRates,
 ) -> Section {
   claim if succeeds { result.charged.units == cents_owed(tonnes, class, rates) }
+  claim if succeeds { is_shown(result, max_takeoff_kg, tonnes, class, rates) }
 
   weight = Line(:weight(Weight { max_takeoff_kg, tonnes, per_tonne: rates.per_tonne }))
   adjustment =
