@@ -3,7 +3,7 @@
 ## Open questions
 SPEC.md gives no tariff and no record formats, so these were decided here. Each changes what an airline pays.
 
-1. **Which visit pays for a transferring bag?** It's scanned on two aircraft, and the library sees one visit at a time. So the flight that takes the bag away pays, and the flight that brought it doesn't. That relies on the baggage hall: a bag with no inbound scan marked `transfer` is billed to the inbound flight as local, and a bag that's offloaded has to be left out of that departure's scans.
+1. **Which visit pays for a transferring bag?** It's scanned on two aircraft, and the library sees one visit at a time. So the flight that takes the bag away pays, and the flight that brought it doesn't. That relies on the baggage hall: a bag with no inbound scan marked `transfer` is billed to the inbound flight as local, and so twice in all. One that only the inbound scans mark leaves at the local rate. A bag that's offloaded has to be left out of that departure's scans. Can the hall guarantee the marks? If not, billing has to see both visits together.
 2. **Is time under tow parking?** Here it is. One clock runs from the first on-blocks to the last off-blocks, at one rate for all stands.
 3. **Which minimums are meant?** Here, a minimum weight, and a minimum runway charge for each landing and each take-off. They come before rebates, so a rebate can bring a charge below its minimum.
 4. **May rebates be combined?** Here they may, until the charges that they apply to are used up.

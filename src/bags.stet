@@ -72,6 +72,25 @@ pub fn identify(inbound: [Scan], outbound: [Scan]) -> Bags {
   }
 }
 
+// A bag comes in on one aircraft and leaves on another, among any other scans. The second visit
+// always bills it, so it's billed once just when some inbound scan tells the first not to.
+pub proof fn changing_aircraft_is_billed_once(
+  tag: BagTag,
+  first_inbound: [Scan],
+  first_outbound: [Scan],
+  second_inbound: [Scan],
+  second_outbound: [Scan],
+) {
+  require is_scanned(tag, first_inbound), not is_scanned(tag, first_outbound)
+  require is_scanned(tag, second_outbound)
+
+  spec first = identify(first_inbound, first_outbound)
+  spec second = identify(second_inbound, second_outbound)
+
+  claim times_billed(tag, second) == 1
+  claim (times_billed(tag, first) + times_billed(tag, second) == 1) == is_marked(tag, first_inbound)
+}
+
 fn tags(scans: [Scan]) -> Set<BagTag> {
   claim every tag: BagTag { result.has(tag) == is_scanned(tag, scans) }
 

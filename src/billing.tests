@@ -1,6 +1,7 @@
 import ./money
 import ./printing
 import ./samples { sample_tariff, sample_visit }
+import ./visit { Routing, Scan }
 
 test "arrival and departure are priced separately" {
   billed = bill(sample_tariff(), sample_visit())
@@ -75,4 +76,39 @@ test "the printed times show a fraction of a second that begins a period" {
   expect printed.contains("1 period of 60 min")
   expect printed.contains("parked 361 min, first 360 min free")
   expect printed.contains("2027-04-06 08:14:00 CEST to 2027-04-06 14:14:00.001 CEST")
+}
+
+// What one more bag adds to two invoices, if the first aircraft brings it and the second takes it.
+fn cost_of_changing_aircraft(inbound: [Routing], outbound: [Routing]) -> (money.Euro, money.Euro) {
+  var first = sample_visit(), second = sample_visit()
+  for routing in inbound {
+    first.arrival.bag_scans.push(Scan { tag: "0074999999", routing })
+  }
+
+  for routing in outbound {
+    second.departure.bag_scans.push(Scan { tag: "0074999999", routing })
+  }
+
+  without = bill(sample_tariff(), sample_visit()).total
+  (bill(sample_tariff(), first).total - without, bill(sample_tariff(), second).total - without)
+}
+
+// Every way to scan a bag up to three times, of which at least one says that it transfers.
+fn each_transfer() -> List<Routing> {
+  var scans = List.filled_by(each(0..3), _ => each(Routing.all))
+  scans.insert(each(0..=scans.size), :transfer)
+  scans
+}
+
+test "a bag that changes aircraft is billed once over both invoices, whatever its other scans say" {
+  expect cost_of_changing_aircraft(each_transfer(), each_transfer()) == (0, 3.20)
+}
+
+// These two are the first open question in NOTES.md.
+test "a transfer that only the inbound scans show is billed once, as a local bag" {
+  expect cost_of_changing_aircraft(each_transfer(), [:local, :local]) == (0, 1.90)
+}
+
+test "a transfer that no inbound scan shows is billed on both invoices" {
+  expect cost_of_changing_aircraft([:local, :local], each_transfer()) == (0.85, 3.20)
 }
