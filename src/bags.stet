@@ -118,6 +118,7 @@ pub spec fn Bags.departure_bases(self, local_price: Price, transfer_price: Price
 }
 
 pub fn Bags.arrival_charges(self, local_price: Price) -> Section {
+  claim succeeds == money.fits(@arriving_local.size * local_price.units)
   claim if succeeds { result.bases() == @arrival_bases(local_price) }
   claim if succeeds {
     result.charged.units == @arriving_local.size * local_price.units
@@ -128,14 +129,15 @@ pub fn Bags.arrival_charges(self, local_price: Price) -> Section {
 }
 
 pub fn Bags.departure_charges(self, local_price: Price, transfer_price: Price) -> Section {
+  spec owed =
+    @departing_local.size * local_price.units + @departing_transfer.size * transfer_price.units
+
+  claim succeeds == money.fits(owed)
   claim if succeeds {
     result.bases() == @departure_bases(local_price, transfer_price)
   }
 
-  claim if succeeds {
-    result.charged.units
-      == @departing_local.size * local_price.units + @departing_transfer.size * transfer_price.units
-  }
+  claim if succeeds { result.charged.units == owed }
 
   local = Items { routing: :local, count: @departing_local.size, price: local_price }
   transfer = Items { routing: :transfer, count: @departing_transfer.size, price: transfer_price }

@@ -5,6 +5,7 @@ import ./bags
 import ./dutch_time
 import ./invoice { FlightBill, Heading, Invoice, Section }
 import ./lines { Tonnes }
+import ./money
 import ./noise { NoiseClass }
 import ./parking
 import ./passengers
@@ -37,10 +38,38 @@ spec fn is_paid_in_full(billed: FlightBill) -> Bool {
     == billed.runway.charged.units + billed.passengers.charged.units + billed.bags.charged.units
 }
 
+// What a flight's landing or take-off and its passengers cost before any discount or rebate.
+spec fn gross_cents(flight: Flight, tonnes: Tonnes, class: NoiseClass, rates: FlightRates) -> Int {
+  opaque
+
+  claim result >= 0
+
+  runway.cents_before_discount(tonnes, class, rates)
+    + passengers.cents_owed(flight.passengers, rates)
+}
+
 // Fails with a `visit.Contradiction` if the records disagree, or with `money.TooLarge`.
 pub fn bill(prices: Tariff, records: Visit) -> Invoice uses nothing {
   claim (fails visit.Contradiction(_)) == not visit.is_possible(records)
   claim never panics except [dutch_time.netherlands]
+
+  // Every possible visit is billed, unless its charges together don't fit in 64 bits of cents.
+  claim every from: Moment, until: Moment {
+    weight = runway.billed_tonnes(records.aircraft.max_takeoff_kg, prices.minimum_tonnes)
+    class = noise.rate(prices.noise, records.aircraft.noise).class
+    tags = bags.identify(records.arrival.bag_scans, records.departure.bag_scans)
+    gross = gross_cents(records.arrival, weight, class, prices.arrival)
+      + gross_cents(records.departure, weight, class, prices.departure)
+      + tags.arriving_local.size * prices.arrival.local_bag.units
+      + tags.departing_local.size * prices.departure.local_bag.units
+      + tags.departing_transfer.size * prices.transfer_bag.units
+      + parking.periods_owed(until - from, prices.parking) * weight * prices.parking.per_tonne.units
+    if visit.is_possible(records)
+        and parking.spans(records.stands, from, until)
+        and money.fits(gross) {
+      succeeds
+    }
+  }
 
   // Both flights are priced by the right class, each at its own rates.
   claim if succeeds {
@@ -172,6 +201,9 @@ fn Terms.bill_flight(
 ) -> FlightBill {
   proved require bag_charges.rebates.is_empty()
 
+  spec gross = gross_cents(flight, @tonnes, @class, rates) + (old bag_charges).charged.units
+
+  claim if money.fits(gross) { succeeds and result.total.units <= gross }
   claim if succeeds {
     has_its_rebates(result, flight, dutch_time.date(flight.runway_time), @airline, @new_routes)
   }

@@ -107,6 +107,8 @@ pub fn Invoice.new(
   take departure: FlightBill,
   take parking: Section,
 ) -> Invoice {
+  claim succeeds
+    == money.fits(old arrival.total.units + old departure.total.units + old parking.total.units)
   claim if succeeds {
     result.heading == old heading
       and result.arrival == old arrival

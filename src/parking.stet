@@ -64,6 +64,12 @@ fn measure(stays: [Stay], tonnes: Tonnes, rates: ParkingRates) -> Parking {
 pub fn charges(stays: [Stay], tonnes: Tonnes, rates: ParkingRates) -> Section {
   proved require stays.size > 0, every stay in stays { stay.on_blocks <= stay.off_blocks }
 
+  claim every from: Moment, until: Moment {
+    if spans(stays, from, until) {
+      succeeds == money.fits(periods_owed(until - from, rates) * tonnes * rates.per_tonne.units)
+    }
+  }
+
   claim if succeeds {
     is_shown(result, stays, tonnes, rates) and result.rebates.is_empty()
   }

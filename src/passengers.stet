@@ -1,6 +1,7 @@
 // The charges for one flight's passengers.
 import ./invoice { Section }
 import ./lines { Items, Line }
+import ./money
 import ./tariff { FlightRates }
 import ./visit { PassengerCounts }
 
@@ -22,6 +23,7 @@ pub spec fn are_billed(section: Section, counts: PassengerCounts, rates: FlightR
 }
 
 pub fn charges(counts: PassengerCounts, rates: FlightRates) -> Section {
+  claim succeeds == money.fits(cents_owed(counts, rates))
   claim if succeeds { are_billed(result, counts, rates) }
 
   local = Items { routing: :local, count: counts.local, price: rates.local_passenger }

@@ -46,12 +46,18 @@ pub spec fn is_shown(
     }
 }
 
+// A noise discount comes off a weight charge that has to fit first.
+pub spec fn cents_before_discount(tonnes: Int, class: NoiseClass, rates: FlightRates) -> Int {
+  max(rates.per_tonne.units * tonnes, cents_owed(tonnes, class, rates))
+}
+
 pub fn charges(
   max_takeoff_kg: Kilograms,
   tonnes: Tonnes,
   class: NoiseClass,
   rates: FlightRates,
 ) -> Section {
+  claim succeeds == money.fits(cents_before_discount(tonnes, class, rates))
   claim if succeeds { result.charged.units == cents_owed(tonnes, class, rates) }
   claim if succeeds { is_shown(result, max_takeoff_kg, tonnes, class, rates) }
 
