@@ -2,6 +2,7 @@
 // calls none of the library. The values are few and small, so that ties and repeats are common.
 import time
 import ./billing { bill }
+import ./invoice { Invoice }
 import ./money { Euro, Percent }
 import ./noise { NoiseClass, NoiseTariff }
 import ./samples { moment }
@@ -28,7 +29,7 @@ data Stop { parked: Hundred, towed: Few }  // in minutes
 type Deal = percent(Hundred) | per_passenger(Cents) | per_flight(Cents)
 data Scheme { is_rival: Bool, first_day: Few, extra_days: Few, kind: ChargeKind, deal: Deal }
 
-data World {
+pub type World {
   quarter_tonnes: Hundred,
   minimum_tonnes: Few,
   margin: Few?,
@@ -222,6 +223,9 @@ fn World.to_visit(self, lists_stands_backward: Bool) -> Visit {
     stands,
   }
 }
+
+// An invoice for other tests to look at.
+pub fn World.invoice(self) -> Invoice { bill(@to_tariff(), @to_visit(false)) }
 
 test "the invoice agrees with a plain model" (world: World, lists_stands_backward: Bool) {
   departure_day = 1 + (landing_minute + world.visit_minutes()) / (24 * 60)
