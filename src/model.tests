@@ -5,6 +5,7 @@ import ./billing { bill }
 import ./invoice { Invoice }
 import ./money { Euro, Percent }
 import ./noise { NoiseClass, NoiseTariff }
+import ./printing
 import ./samples { moment }
 import ./tariff { ChargeKind, FlightRates, Offer, ParkingRates, RouteRebate, Tariff }
 import ./visit {
@@ -13,6 +14,8 @@ import ./visit {
 
 type Few = Int where 0 <= it <= 3
 type Hundred = Int where 0 <= it <= 100
+type Seconds = Int where 0 <= it < 60
+type Margin = Int where -3 <= it <= 3
 type Cents = Int where 0 <= it <= 2000
 
 data Rates { tonne: Cents, minimum: Cents, local: Cents, transfer: Cents, bag: Cents }
@@ -32,13 +35,14 @@ data Scheme { is_rival: Bool, first_day: Few, extra_days: Few, kind: ChargeKind,
 pub type World {
   quarter_tonnes: Hundred,
   minimum_tonnes: Few,
-  margin: Few?,
+  margin: Margin?,
   default_class: Few,
   arrival: Leg,
   departure: Leg,
   transfer_bag: Cents,
   first_stop: Stop,
   later_stops: List<Stop>,
+  odd_seconds: Seconds,  // added to the last stop
   free_minutes: Hundred,
   period_quarters: Few,
   parking_rate: Cents,
@@ -58,6 +62,8 @@ fn World.stops(self) -> List<Stop> { [@first_stop] + @later_stops }
 // Taxiing in and out takes a minute each.
 fn World.visit_minutes(self) -> Int { 2 + @stops().sum(stop => stop.parked + stop.towed) }
 
+fn World.departure_day(self) -> Int { 1 + (landing_minute + @visit_minutes()) / (24 * 60) }
+
 fn World.tonnes(self) -> Int {
   var tonnes: Int = @minimum_tonnes
   while tonnes * 1000 < @kilograms() { tonnes += 1 }
@@ -68,65 +74,166 @@ fn percent_of(cents: Int, percent: Int) -> Int {
   (cents * percent.abs() + 50) / 100 * percent.sign()
 }
 
+fn World.class(self) -> Int { max(@margin else @default_class, 0) }
+
 fn World.runway_cents(self, rates: Rates) -> Int {
   by_weight = @tonnes() * rates.tonne
-  class = @margin else @default_class
-  max(by_weight + percent_of(by_weight, class_percents[class]), rates.minimum)
+  max(by_weight + percent_of(by_weight, class_percents[@class()]), rates.minimum)
 }
 
-fn World.bag_cents(self) -> (Int, Int) {
-  var arriving = 0, departing = 0
+data BagCounts { arriving: Int = 0, onward: Int = 0, departing: Int = 0, transfer: Int = 0 }
+
+fn World.bag_counts(self) -> BagCounts {
+  var counts = BagCounts {}
   for bag in 0..=3 {
     came = @arrival.scans.any(scan => scan.0 == bag)
     left = @departure.scans.any(scan => scan.0 == bag)
     is_marked = (@arrival.scans + @departure.scans).any(scan => scan.0 == bag and scan.1)
     if left {
-      departing += if came or is_marked { @transfer_bag } else { @departure.rates.bag }
-    } else if came and not is_marked {
-      arriving += @arrival.rates.bag
+      if came or is_marked { counts.transfer += 1 } else { counts.departing += 1 }
+    } else if came {
+      if is_marked { counts.onward += 1 } else { counts.arriving += 1 }
     }
   }
 
-  (arriving, departing)
+  counts
 }
 
-fn World.parking_cents(self) -> Int {
-  stops = @stops()
-  minutes = stops.sum(stop => stop.parked + stop.towed) - stops[stops.size - 1].towed
-  var covered: Int = @free_minutes, cents = 0
-  while covered < minutes {
-    covered += @period_minutes()
-    cents += @tonnes() * @parking_rate
-  }
+fn World.bag_cents(self) -> (Int, Int) {
+  counts = @bag_counts()
+  departing = counts.departing * @departure.rates.bag + counts.transfer * @transfer_bag
+  (counts.arriving * @arrival.rates.bag, departing)
+}
 
-  cents
+fn World.parked_seconds(self) -> Int {
+  stops = @stops()
+  (stops.sum(stop => stop.parked + stop.towed) - stops[stops.size - 1].towed) * 60 + @odd_seconds
+}
+
+fn World.periods(self) -> Int {
+  var periods = 0
+  while (@free_minutes + periods * @period_minutes()) * 60 < @parked_seconds() { periods += 1 }
+  periods
+}
+
+fn World.parking_cents(self) -> Int { @periods() * @tonnes() * @parking_rate }
+
+fn Scheme.applies(self, leg: Leg, day: Int, kind: ChargeKind) -> Bool {
+  is_current = @first_day <= day <= @first_day + @extra_days
+  not @is_rival and @kind == kind and leg.is_new_route and is_current
+}
+
+fn Scheme.offered(self, leg: Leg, charged: Int) -> Int {
+  match @deal {
+    :percent(percent) => percent_of(charged, percent)
+    :per_passenger(each_one) => each_one * (leg.local + leg.transfer)
+    :per_flight(amount) => amount
+  }
 }
 
 fn World.after_rebates(self, leg: Leg, day: Int, kind: ChargeKind, cents: Int) -> Int {
-  var left = cents
-  for scheme in @schemes {
-    is_current = scheme.first_day <= day <= scheme.first_day + scheme.extra_days
-    if scheme.is_rival or scheme.kind != kind or not leg.is_new_route or not is_current { continue }
-    left -= match scheme.deal {
-      :percent(percent) => percent_of(cents, percent)
-      :per_passenger(each_one) => each_one * (leg.local + leg.transfer)
-      :per_flight(amount) => amount
-    }
-  }
-
-  max(left, 0)
+  earned = @schemes.filter(scheme => scheme.applies(leg, day, kind))
+  max(cents - earned.sum(scheme => scheme.offered(leg, cents)), 0)
 }
 
+fn Leg.passenger_cents(self) -> Int { @local * @rates.local + @transfer * @rates.transfer }
+
 fn World.flight_cents(self, leg: Leg, day: Int, bag_cents: Int) -> Int {
-  passenger_cents = leg.local * leg.rates.local + leg.transfer * leg.rates.transfer
   @after_rebates(leg, day, :runway, @runway_cents(leg.rates))
-    + @after_rebates(leg, day, :passengers, passenger_cents)
+    + @after_rebates(leg, day, :passengers, leg.passenger_cents())
     + @after_rebates(leg, day, :bags, bag_cents)
+}
+
+// What the printed invoice should say, with one space between columns and without the amounts,
+// which printing.tests works out from these bases.
+
+fn euros(cents: Int) -> Text { "{(cents / 100).with_commas()}.{(cents % 100).zero_pad(2)}" }
+
+fn World.rebate_rows(self, leg: Leg, day: Int, kind: ChargeKind, charged: Int) -> List<Text> {
+  var rows = List<Text>(), left = charged
+  for scheme in @schemes.filter(scheme => scheme.applies(leg, day, kind)) {
+    offer = match scheme.deal {
+      :percent(percent) => "{percent}% of {euros(charged)}"
+      :per_passenger(cents) => "{leg.local + leg.transfer} passengers x {euros(cents)}"
+      :per_flight(cents) => "{euros(cents)} a flight"
+    }
+
+    rows.push("Rebate {scheme.name()}: {offer}, at most {euros(left)}")
+    left = max(left - scheme.offered(leg, charged), 0)
+  }
+
+  rows
+}
+
+fn World.runway_and_passenger_rows(self, leg: Leg, day: Int) -> List<Text> {
+  rates = leg.rates
+  by_weight = @tonnes() * rates.tonne
+  percent = class_percents[@class()]
+  adjusted = by_weight + percent_of(by_weight, percent)
+  raised = if (@tonnes() - 1) * 1000 >= @kilograms() { "minimum weight; " } else { "" }
+  var rows: List<Text> = [
+    "Weight {@tonnes()} t x {euros(rates.tonne)} ({raised}certified {@kilograms().with_commas()} kg)",
+    "Noise class {@class()}: {percent}% of {euros(by_weight)}",
+  ]
+
+  if adjusted < rates.minimum {
+    rows.push("Minimum raises {euros(adjusted)} to {euros(rates.minimum)}")
+  }
+
+  rows += @rebate_rows(leg, day, :runway, @runway_cents(rates))
+  rows.push("Passengers {leg.local} local x {euros(rates.local)}")
+  rows.push("Passengers {leg.transfer} transfer x {euros(rates.transfer)}")
+  rows + @rebate_rows(leg, day, :passengers, leg.passenger_cents())
+}
+
+fn World.rows(self) -> List<Text> {
+  reason = if @margin is some(margin) {
+    "cumulative margin {margin}.0 EPNdB"
+  } else {
+    "the default: no noise figures"
+  }
+
+  var rows: List<Text> = [
+    "Invoice 1",
+    "Airline KL",
+    "Aircraft PH-BXA",
+    "Noise class {@class()} ({reason})",
+  ]
+  rows += ["Tariff Model", "", "Charge Basis", ""]
+
+  counts = @bag_counts()
+  (arriving_bags, departing_bags) = @bag_cents()
+  rows.push("Arrival KL1 from {@arrival.airport()}")
+  rows += @runway_and_passenger_rows(@arrival, 1)
+  rows.push("Bags {counts.arriving} local x {euros(@arrival.rates.bag)}")
+  rows.push("Bags {counts.onward} transfer, billed to the onward flight")
+  rows += @rebate_rows(@arrival, 1, :bags, arriving_bags)
+
+  rows += ["Subtotal", "", "Departure KL2 to {@departure.airport()}"]
+  rows += @runway_and_passenger_rows(@departure, @departure_day())
+  rows.push("Bags {counts.departing} local x {euros(@departure.rates.bag)}")
+  rows.push("Bags {counts.transfer} transfer x {euros(@transfer_bag)}")
+  rows += @rebate_rows(@departure, @departure_day(), :bags, departing_bags)
+
+  periods = if @periods() == 1 { "1 period" } else { "{@periods().with_commas()} periods" }
+  rows += ["Subtotal", "", "On the ground"]
+  rows.push("Parking {periods} of {@period_minutes()} min x {@tonnes()} t x {euros(@parking_rate)}")
+  rows.push("parked {(@parked_seconds() + 59) / 60} min, first {@free_minutes} min free")
+  rows.push("{clock_after_on_blocks(0)} to {clock_after_on_blocks(@parked_seconds())}")
+  rows + ["", "Total"]
+}
+
+fn clock_after_on_blocks(seconds: Int) -> Text {
+  at = (landing_minute + 1) * 60 + seconds
+  clock = [at / 3600 % 24, at / 60 % 60, at % 60].map(part => part.zero_pad(2)).join(":")
+  "{date(1 + at / 86_400)} {clock} CEST"
 }
 
 // The rest turns a World into the library's input.
 
-fn date(day: Int) -> time.Date { time.Date.of(2027, 6, 10 + day) else panic("that's a date") }
+fn date(day: Int) -> time.Date {
+  time.Date.of(2027, 6, 10)?.plus_days(day) else panic("that's a date")
+}
 
 fn Rates.to_input(self) -> FlightRates {
   FlightRates {
@@ -138,6 +245,12 @@ fn Rates.to_input(self) -> FlightRates {
   }
 }
 
+fn Scheme.name(self) -> Text { "Route-{@first_day}-{@extra_days}" }
+
+fn Leg.airport(self) -> Text {
+  if @is_new_route { "TLL" } else { "OSL" }
+}
+
 fn Scheme.to_input(self) -> RouteRebate {
   offer: Offer = match @deal {
     :percent(percent) => :percent(Percent(percent))
@@ -146,7 +259,7 @@ fn Scheme.to_input(self) -> RouteRebate {
   }
 
   RouteRebate {
-    name: "New route",
+    name: @name(),
     airline: if @is_rival { "BT" } else { "KL" },
     airport: "TLL",
     first_day: date(@first_day),
@@ -179,10 +292,10 @@ fn World.to_tariff(self) -> Tariff {
   }
 }
 
-fn Leg.to_input(self, runway_time: Moment) -> Flight {
+fn Leg.to_input(self, number: Str, runway_time: Moment) -> Flight {
   Flight {
-    number: "KL1",
-    airport: if @is_new_route { "TLL" } else { "OSL" },
+    number,
+    airport: @airport(),
     runway_time,
     passengers: PassengerCounts { local: @local, transfer: @transfer },
     bag_scans: @scans.map(((bag, is_marked)) => Scan {
@@ -192,7 +305,7 @@ fn Leg.to_input(self, runway_time: Moment) -> Flight {
   }
 }
 
-fn figures(margin: Few) -> NoiseFigures {
+fn figures(margin: Margin) -> NoiseFigures {
   NoiseFigures {
     lateral: NoisePoint { level: 90, limit: 92 },
     flyover: NoisePoint { level: 87, limit: 85 },
@@ -208,6 +321,7 @@ fn World.to_visit(self, lists_stands_backward: Bool) -> Visit {
     now += (stop.parked + stop.towed) * 1m
   }
 
+  stands[stands.size - 1].off_blocks += @odd_seconds * 1s
   if lists_stands_backward { stands.reverse() }
 
   Visit {
@@ -218,8 +332,8 @@ fn World.to_visit(self, lists_stands_backward: Bool) -> Visit {
       max_takeoff_kg: @kilograms(),
       noise: @margin.map(margin => figures(margin)),
     },
-    arrival: @arrival.to_input(landing),
-    departure: @departure.to_input(landing + @visit_minutes() * 1m),
+    arrival: @arrival.to_input("KL1", landing),
+    departure: @departure.to_input("KL2", landing + @visit_minutes() * 1m),
     stands,
   }
 }
@@ -228,13 +342,25 @@ fn World.to_visit(self, lists_stands_backward: Bool) -> Visit {
 pub fn World.invoice(self) -> Invoice { bill(@to_tariff(), @to_visit(false)) }
 
 test "the invoice agrees with a plain model" (world: World, lists_stands_backward: Bool) {
-  departure_day = 1 + (landing_minute + world.visit_minutes()) / (24 * 60)
   (arriving_bags, departing_bags) = world.bag_cents()
   arrival = world.flight_cents(world.arrival, 1, arriving_bags)
-  departure = world.flight_cents(world.departure, departure_day, departing_bags)
+  departure = world.flight_cents(world.departure, world.departure_day(), departing_bags)
 
   billed = bill(world.to_tariff(), world.to_visit(lists_stands_backward))
   expect billed.arrival.total.units == arrival
   expect billed.departure.total.units == departure
   expect billed.total.units == arrival + departure + world.parking_cents()
+}
+
+// The last column is right-aligned, so only the rows that have an amount reach the table's edge.
+fn without_amounts(printed: Str) -> List<Text> {
+  edge = printed.lines().first_where(row => row.ends_with("EUR"))?.size
+  printed.lines().map(row => {
+    words = row.words().list()
+    words[..words.size - if row.size == edge { 1 } else { 0 }].join(" ")
+  })
+}
+
+test "every printed fact agrees with the model" (world: World) {
+  expect without_amounts(printing.to_text(world.invoice())) == world.rows()
 }
