@@ -59,6 +59,42 @@ test "a wrong value is refused by name" with scenarios {
   })
 }
 
+test "a value that could be read in two ways is refused, and not rounded or guessed"
+    with scenarios {
+  with_tool(() => {
+    places = `"arrival.per_tonne": must have at most 2 digits after the point`
+    expect_invalid("tariff", "4.10", "4.105", places)
+    expect_invalid("visit", `"KL"`, `"KL", "airline": "BT"`, `"airline": appears twice`)
+
+    offset = `"stands[0].on_blocks": must be a date and time, such as 2026-01-02T03:04:05Z`
+    expect_invalid("visit", "08:14:00+02:00", "08:14:00", offset)
+  })
+}
+
+test "a value that's just out of range is refused" with scenarios {
+  with_tool(() => {
+    expect_invalid("tariff", "0.35", "-0.01", `"parking.per_tonne": can't be negative`)
+    expect_invalid("tariff", "360", "-1", `"parking.free_minutes": can't be negative`)
+    expect_invalid(
+      "tariff",
+      `"period_minutes": 60`,
+      `"period_minutes": 0`,
+      `"parking.period_minutes": must be at least 1`,
+    )
+    expect_invalid("tariff", "-20", "-100.01", `"noise.classes[0].percent": can't be below -100`)
+    expect_invalid("visit", "PH-BXA", " ", `"aircraft.registration": can't be blank`)
+
+    percent = `"new_routes[1].offer.percent": must be 0 to 100`
+    expect_invalid("tariff", ": 25 ", each(": -0.01 ", ": 100.01 "), percent)
+
+    level = `"aircraft.noise.lateral.limit": must be above 0 and below 200`
+    expect_invalid("visit", "96.8", "200.0", level)
+
+    early = `"arrival.runway_time": must be in the years 0 to 9999`
+    expect_invalid("visit", "2027-04-06T08:05", "0000-01-01T01:59", early)
+  })
+}
+
 fn expect_contradiction(before: Str, after: Str, message: Str) {
   expect run_edited("visit.json", before, after)
     == CommandResult { exit_code: 1, stderr: "turnaround: can't bill this visit: {message}\n" }
@@ -79,6 +115,19 @@ test "records that disagree get no invoice" with scenarios {
       "the stay at stand C12 isn't between landing and take-off",
     )
     expect_contradiction("T09:48", "T09:29", "the stays at stands D7 and R72 overlap")
+  })
+}
+
+test "the minimums and the rebates may be left out, and then there are none" with scenarios {
+  with_tool(() => {
+    (rates, _) = tariff_json.cut_text(",\n  \"new_routes\"")
+    write_file(
+      "tariff.json",
+      rates.lines().filter(line => not line.contains("minimum")).join("\n") + "}",
+    )
+    printed = run_edited("visit.json", "73708", "1").stdout
+    expect printed.count(" 1 t x") == 3
+    expect not printed.contains(each("Minimum", "Rebate"))
   })
 }
 
