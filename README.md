@@ -8,7 +8,7 @@ A library that bills an airline for one visit to a Dutch airport, and a small co
     tmp/main examples/tariff.json examples/visit.json
     tmp/main --json examples/tariff.json examples/visit.json
 
-The first run prints [examples/invoice.txt](examples/invoice.txt). The example [tariff](examples/tariff.json), whose prices are made up, and [visit](examples/visit.json) show every field. You may leave out `minimum_tonnes`, `minimum_charge`, `new_routes` and the aircraft's `noise`. An unknown field is refused.
+They print [examples/invoice.txt](examples/invoice.txt) and [examples/invoice.json](examples/invoice.json). The example [tariff](examples/tariff.json), whose prices are made up, and [visit](examples/visit.json) show every field. You may leave out `minimum_tonnes`, `minimum_charge`, `new_routes` and the aircraft's `noise`. An unknown field is refused.
 
 The command exits with 1 if it refuses the tariff or the records, 2 for a wrong command line or a file that it can't read, and 3 if the invoice couldn't be written.
 

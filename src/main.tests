@@ -3,7 +3,9 @@ import json
 import server/scenarios { CommandResult, run_command, write_file }
 import ./invoice { Invoice }
 import ./money
-import ./samples { invoice_text, sample_tariff, sample_visit, tariff_json, visit_json }
+import ./samples {
+  invoice_json, invoice_text, sample_tariff, sample_visit, tariff_json, visit_json,
+}
 
 fn with_tool(scene: fn()) {
   files = [("tariff.json", tariff_json), ("visit.json", visit_json)]
@@ -28,6 +30,7 @@ fn expect_invalid(what: Str, before: Str, after: Str, message: Str) {
 test "the sample's invoice" with scenarios {
   with_tool(() => {
     expect run_command("tariff.json visit.json") == CommandResult { stdout: invoice_text }
+    expect run_command("--json tariff.json visit.json") == CommandResult { stdout: invoice_json }
   })
 }
 

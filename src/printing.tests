@@ -1,5 +1,6 @@
-// Checks a printed invoice as an airline would: from the page alone, with none of the library.
+// Checks a printed invoice as an airline would, from the page alone.
 import ./billing { bill }
+import ./invoice { Invoice }
 import ./model { World }
 import ./samples { invoice_text, sample_tariff, sample_visit }
 import ./tariff { RouteRebate }
@@ -79,4 +80,9 @@ test "a rebate shows all of the passengers, and what earlier rebates have left" 
   expect printed.contains("25% of 2,368.15, at most 366.11")
   expect printed.contains("25% of 2,368.15, at most 0.00")
   expect audit(printed) == 47_323
+}
+
+test "the JSON holds the whole invoice" (world: World) {
+  billed = world.invoice()
+  expect json.decode_strict<Invoice>(to_json(billed)) == billed
 }
