@@ -118,6 +118,18 @@ test "records that disagree get no invoice" with scenarios {
       "the stay at stand C12 isn't between landing and take-off",
     )
     expect_contradiction("T09:48", "T09:29", "the stays at stands D7 and R72 overlap")
+
+    (_, some(stays)) = visit_json.cut_text(`"stands": [`) else panic("the sample has stands")
+    expect_contradiction(stays, "]}", "no stand is recorded")
+  })
+}
+
+test "an amount that doesn't fit gets no invoice" with scenarios {
+  with_tool(() => {
+    message = "turnaround: can't bill this visit: an amount is too large to bill\n"
+    (before, after) = each(("12.5", "90000000000000000"), ("21.40", "90000000000000000"))
+    expect run_edited("tariff.json", before, after)
+      == CommandResult { exit_code: 1, stderr: message }
   })
 }
 
@@ -145,6 +157,12 @@ test "noise classes have to give every aircraft exactly one class" with scenario
   with_tool(() => {
     classes = `"noise.classes"`
     expect_invalid("tariff", "15.0", "20.0", "{classes}: must be in order of falling min_margin")
+    expect_invalid(
+      "tariff",
+      `"min_margin": 15.0, `,
+      "",
+      "{classes}: must be in order of falling min_margin",
+    )
     expect_invalid("tariff", `"B"`, `"A"`, "{classes}: can't use a name twice")
     expect_invalid(
       "tariff",
