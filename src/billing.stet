@@ -228,6 +228,10 @@ fn Terms.bill_flight(
   }
 
   earned = rebates.earned_by(flight, @airline, @new_routes)
+
+  // This step shortens the search.
+  prove if @new_routes.all(rebate => rebate.airline != @airline) { earned.is_empty() }
+
   FlightBill(
     flight,
     earned.deduct(:runway, runway.charges(@max_takeoff_kg, @tonnes, @class, rates)),

@@ -28,7 +28,6 @@ pub spec fn are_deducted(
   kind: ChargeKind,
   section: Section,
 ) -> Bool {
-  opaque
   applicable = earned.filter(rebate => rebate.applies_to == kind)
   offered = applicable.sum(rebate => lines.cents_offered(rebate.offer, passengers, section.charged))
   section.total.units == max(section.charged.units - offered, 0)
@@ -42,6 +41,8 @@ pub spec fn are_deducted(
 }
 
 pub type Earned { rebates: List<RouteRebate>, passengers: PassengerCounts }
+
+pub spec fn Earned.is_empty(self) -> Bool { @rebates.is_empty() }
 
 // Each flight is judged by its own route, and by the day of its own landing or take-off.
 pub fn earned_by(flight: Flight, airline: AirlineCode, offered: [RouteRebate]) -> Earned {
@@ -63,8 +64,12 @@ pub fn Earned.deduct(self, kind: ChargeKind, take section: Section) -> Section {
 
   claim result.charges == (old section).charges and result.charged == (old section).charged
   claim are_deducted(@rebates, @passengers, kind, result)
+  claim if @is_empty() { result.total == result.charged }
 
-  for rebate in @rebates {
+  for at, rebate in @rebates {
+    // The prover can find this by itself, but only by a long search.
+    invariant are_deducted(@rebates[..at], @passengers, kind, section)
+
     if rebate.applies_to == kind { section.grant(rebate.name, rebate.offer, @passengers) }
   }
 
