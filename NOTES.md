@@ -21,6 +21,7 @@ SPEC.md gives no tariff and no record formats, so these were decided here. Each 
 - The tariff has no dates of its own. The caller chooses the one that's in force, and it prices the whole visit.
 - An airport goes by its IATA code of three capital letters, an airline by its code of two capitals or a capital and a digit, and a bag by its tag's ten digits. Other spellings are refused.
 - A time needs its UTC offset, and has to be in the years 0 to 9999. The printed invoice shows Dutch time, and the JSON one UTC, both with any fraction of a second down to a microsecond.
+- Dutch time follows the summer-time rule that has held since 1996, whatever the year.
 - The minutes parked are rounded up.
 - Noise figures come as all three points or not at all, each above 0 and below 200 EPNdB.
 - A stay that's listed twice overlaps itself, and is refused. A rebate that's listed twice is granted twice, as far as the charges go.

@@ -53,12 +53,22 @@ Prices are in whole cents. A percentage is rounded on its own line to the neares
 Proved of every invoice that `bill` returns:
 - No bag is billed twice on it, however often it was scanned, and every departing bag is billed. An arriving bag that was scanned as a transfer and doesn't leave on this aircraft isn't billed at all.
 - Parking follows the rule above, so an aircraft that's towed pays the same as one that stood still for as long.
-- Rebates, alone or together, never exceed the charges that they apply to, and the total is never negative.
 - The noise class is the default if there are no figures, and otherwise the quietest that they qualify for. Both runway charges follow the rules above for that class.
+- Each flight's local and transferring passengers are billed at that flight's rates.
+- Each flight gets just the rebates for its airline, airport and day, in the tariff's order, each on its own kind of charge and in full as far as that charge goes. Parking gets none. Which Dutch day a time falls on is only tested.
+- Rebates, alone or together, never exceed the charges that they apply to, and the total is never negative. An airline that no rebate names pays in full.
+- The heading and every basis hold the records' facts and the tariff's rates. That includes the noise margin, the minutes parked, the count of onward bags, and what earlier rebates have left for a rebate.
 - Each line's amount follows from the numbers in its basis, and each total is the sum of its lines.
 
-It's also proved that `bill` reports a contradiction exactly when the take-off isn't after the landing, there's no stand, or a stay runs backward, overlaps another or lies outside the visit. It can't crash, as long as its built-in rule for Dutch time can be read, which is tested.
+Also proved:
+- A bag that comes in on one aircraft and leaves on another is billed once over the two visits, provided that at least one inbound scan marks it as a transfer. If none does, both visits bill it, which is the first open question in [NOTES.md](NOTES.md).
+- `bill` reports a contradiction exactly when the take-off isn't after the landing, there's no stand, or a stay runs backward, is listed twice, overlaps another or lies outside the visit.
+- It bills every other visit, unless the charges before any discount or rebate come to more than 92 quadrillion euros.
+- It can't crash, as long as its built-in rule for Dutch time can be read, which is tested.
 
-Only tested, by examples and against a separate model on generated visits: which rebates a flight earns, that each flight's passengers get that flight's rates, and that ordinary amounts aren't refused as too large. Reading and printing are tested by examples, and on a visit with a million scans.
+The proofs start at a `Tariff` and a `Visit`, and stop at an `Invoice`. The rest is only tested:
+- **Printing.** On generated visits, each printed amount is worked out again from the basis beside it, each printed fact is compared with a separate model, and the JSON is read back. The example's two invoices are compared whole.
+- **Dutch time,** against the calendar: each change of the clocks from 1996 to 2100, and midnight on generated days.
+- **Reading and the command,** by examples, and on a visit with a million scans.
 
-The range of each value, and the order of the noise classes, are checked as they're read from JSON. Code that builds a record with a value out of range panics there.
+The range of each value, the spelling of codes and tags, and the order of the noise classes are checked at run time, as they're read from JSON. Code that builds a record with a value out of range panics there. The spelling rules are tested with each Latin-1 character in each position. They don't catch a code that's well formed but wrong.
