@@ -12,16 +12,97 @@ cp "$library"/examples/* src/
 
 cat > src/main.tests <<'END'
 import json
-import airport/turnaround { Tariff, Visit }
+import time
+import airport/turnaround {
+  Aircraft, Contradiction, Flight, FlightRates, Invoice, NoiseClass, NoiseFigures, NoisePoint,
+  NoiseTariff, ParkingRates, PassengerCounts, RouteRebate, Scan, Stay, Tariff, TooLarge, Visit,
+}
 
 const tariff_json: Str = embed "tariff.json"
 const visit_json: Str = embed "visit.json"
 const invoice_text: Str = embed "invoice.txt"
+const invoice_json: Str = embed "invoice.json"
 
 test "the example is billed as the command bills it" {
   prices = json.decode_strict<Tariff>(tariff_json)
   records = json.decode_strict<Visit>(visit_json)
-  expect turnaround.to_text(turnaround.bill(prices, records)) == invoice_text
+  billed = turnaround.bill(prices, records)
+  expect turnaround.to_text(billed) == invoice_text
+  expect turnaround.to_json(billed) == invoice_json
+  expect json.decode_strict<Invoice>(invoice_json) == billed
+}
+
+// These two build every kind of record in code.
+fn small_tariff() -> Tariff {
+  day = time.Date.of(2027, 4, 6) else panic("that's a date")
+  rates = FlightRates { per_tonne: 1, local_passenger: 2, transfer_passenger: 3, local_bag: 4 }
+  Tariff {
+    name: "Small",
+    noise: NoiseTariff {
+      classes: [NoiseClass { name: "A", min_margin: none, percent: 50 }],
+      default_class: "A",
+    },
+    arrival: rates,
+    departure: FlightRates { ..rates, minimum_charge: 20 },
+    transfer_bag: 5,
+    parking: ParkingRates { free_minutes: 0, period_minutes: 60, per_tonne: 6 },
+    new_routes: [RouteRebate {
+      name: "New route",
+      airline: "KL",
+      airport: "TLL",
+      first_day: day,
+      last_day: day,
+      applies_to: :runway,
+      offer: :per_flight(7),
+    }],
+  }
+}
+
+fn small_visit() -> Visit {
+  landing = time.parse("2027-04-06T08:00:00Z") else panic("that's a time")
+  point = NoisePoint { level: 90, limit: 95 }
+  arrival = Flight {
+    number: "KL1",
+    airport: "OSL",
+    runway_time: landing,
+    passengers: PassengerCounts { local: 1, transfer: 1 },
+    bag_scans: [Scan { tag: "0074000001", routing: :transfer }],
+  }
+
+  Visit {
+    reference: "1",
+    airline: "KL",
+    aircraft: Aircraft {
+      registration: "PH-BXA",
+      max_takeoff_kg: 10_000,
+      noise: NoiseFigures { lateral: point, flyover: point, approach: point },
+    },
+    arrival,
+    departure: Flight { ..arrival, number: "KL2", airport: "TLL", runway_time: landing + 1h },
+    stands: [Stay { stand: "D7", on_blocks: landing, off_blocks: landing + 1h }],
+  }
+}
+
+test "records can be built in code, and the amounts and their bases read" {
+  billed = turnaround.bill(small_tariff(), small_visit())
+  expect billed.heading.noise.margin == 15
+  expect billed.arrival.total == 15 + 5
+  expect billed.departure.total == 20 - 7 + 5 + 5
+  expect billed.total == 20 + 23 + 60
+
+  runway = billed.departure.runway
+  expect runway.charges.map(line => line.amount) == [10, 5, 5]
+  expect runway.charges[0].basis is :weight(weight) and weight.tonnes == 10
+  expect runway.rebates[0].basis is :rebate(rebate) and rebate.limit == 20
+  expect billed.parking.charges[0].basis is :parking(parking) and parking.periods == 1
+}
+
+test "the two kinds of refusal can be told apart" {
+  no_stand = Visit { ..small_visit(), stands: [] }
+  expect turnaround.bill(small_tariff(), no_stand) fails Contradiction.no_stand
+
+  too_dear = Tariff { ..small_tariff(), transfer_bag: 92_233_720_368_547_758 }
+  expect turnaround.bill(too_dear, small_visit()) fails TooLarge {}
 }
 END
 
