@@ -14,23 +14,20 @@ The command exits with 1 if it refuses the tariff or the records, 2 for a wrong 
 
 ## Using the library
 
-The library is everything in src/ but main.stet. From a module beside it:
+In your own project, run `stet add DIR airport/turnaround`, where DIR is this folder. [turnaround.stet](turnaround.stet) lists what you can use, and the command uses nothing more.
 
 ```stet
 import json
-import ./billing
-import ./printing
-import ./tariff { Tariff }
-import ./visit { Visit }
+import airport/turnaround { Tariff, Visit }
 
 pub fn invoice_for(tariff_json: Str, visit_json: Str) -> Text {
   prices = json.decode_strict<Tariff>(tariff_json)
   records = json.decode_strict<Visit>(visit_json)
-  printing.to_text(billing.bill(prices, records))
+  turnaround.to_text(turnaround.bill(prices, records))
 }
 ```
 
-A `Tariff` and a `Visit` are plain records, which you can also build in code. `bill` returns an `Invoice` (src/invoice.stet), or fails with a `visit.Contradiction` or `money.TooLarge`.
+A `Tariff` and a `Visit` are plain records, which you can also build in code. `bill` returns an `Invoice` (src/invoice.stet), or fails with a `Contradiction` or `TooLarge`.
 
 ## How a visit is priced
 
@@ -70,5 +67,6 @@ The proofs start at a `Tariff` and a `Visit`, and stop at an `Invoice`. The rest
 - **Printing.** On generated visits, each printed amount is worked out again from the basis beside it, each printed fact is compared with a separate model, and the JSON is read back. The example's two invoices are compared whole.
 - **Dutch time,** against the calendar: each change of the clocks from 1996 to 2100, and midnight on generated days.
 - **Reading and the command,** by examples, and on a visit with a million scans.
+- **Using the library from another project,** by examples.
 
 The range of each value, the spelling of codes and tags, and the order of the noise classes are checked at run time, as they're read from JSON. Code that builds a record with a value out of range panics there. The spelling rules are tested with each Latin-1 character in each position. They don't catch a code that's well formed but wrong.

@@ -1,5 +1,4 @@
-// The library's entry point. It reads no files and no clock, so the same records and tariff always
-// give the same invoice.
+// Puts the charges for one visit together into its invoice.
 import time
 import ./bags
 import ./dutch_time

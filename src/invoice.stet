@@ -30,9 +30,9 @@ pub type Section {
 
 pub Section is Json
 
-pub spec fn Section.bases(self) -> [Basis] { @charges.map(line => line.basis) }
+internal spec fn Section.bases(self) -> [Basis] { @charges.map(line => line.basis) }
 
-pub fn Section.new(take charges: List<Line>) -> Section {
+internal fn Section.new(take charges: List<Line>) -> Section {
   proved require cents_in(charges) >= 0
 
   claim if succeeds {
@@ -45,7 +45,7 @@ pub fn Section.new(take charges: List<Line>) -> Section {
   Section { charges, charged: total, rebates: [], total }
 }
 
-pub fn Section.grant(edit self, name: Name, offer: Offer, passengers: PassengerCounts) {
+internal fn Section.grant(edit self, name: Name, offer: Offer, passengers: PassengerCounts) {
   // The airline gets all of the offer that the charges can bear.
   claim @total.units == max(old @total.units - lines.cents_offered(offer, passengers, @charged), 0)
   claim @charges == old @charges and @charged == old @charged
@@ -70,7 +70,7 @@ pub type FlightBill {
 
 pub FlightBill is Json
 
-pub fn FlightBill.new(
+internal fn FlightBill.new(
   flight: visit.Flight,
   take runway: Section,
   take passengers: Section,
@@ -101,7 +101,7 @@ pub type Invoice {
 
 pub Invoice is Json
 
-pub fn Invoice.new(
+internal fn Invoice.new(
   take heading: Heading,
   take arrival: FlightBill,
   take departure: FlightBill,

@@ -71,7 +71,7 @@ pub type Line { pub readonly basis: Basis, pub readonly amount: Euro }
 
 pub Line is Json
 
-pub fn Line.new(take basis: Basis) -> Line {
+internal fn Line.new(take basis: Basis) -> Line {
   claim succeeds == money.fits(cents_for(old basis))
   claim if succeeds { result.basis == old basis }
 

@@ -3,10 +3,7 @@ import cli
 import io
 import json { Json }
 import system
-import ./billing
-import ./printing
-import ./tariff { Tariff }
-import ./visit { Visit }
+import turnaround { Tariff, Visit }
 
 // Prints the invoice for one aircraft visit.
 data Options {
@@ -30,11 +27,11 @@ fn load<T: Json + Owned>(file: cli.File, what: Str) -> T {
 fn run(options: Options) {
   prices = load<Tariff>(options.tariff, "tariff")
   records = load<Visit>(options.visit, "visit")
-  invoice = billing.bill(prices, records) catch e {
+  invoice = turnaround.bill(prices, records) catch e {
     fail Failure { exit_code: 1, message: "can't bill this visit: {e}" }
   }
 
-  output = if options.json { printing.to_json(invoice) } else { printing.to_text(invoice) }
+  output = if options.json { turnaround.to_json(invoice) } else { turnaround.to_text(invoice) }
   io.with_stdout(add => add(output)) catch e {
     fail Failure { exit_code: 3, message: "the invoice is incomplete: {e}" }
   }

@@ -6,6 +6,7 @@ import ./money
 import ./samples {
   invoice_json, invoice_text, sample_tariff, sample_visit, tariff_json, visit_json,
 }
+import ./billing
 
 fn with_tool(scene: fn()) {
   files = [("tariff.json", tariff_json), ("visit.json", visit_json)]

@@ -1,0 +1,91 @@
+// Bills an airline for one visit to a Dutch airport. This module is all that other projects see.
+
+pub module
+
+import ./src/billing
+import ./src/dutch_time
+import ./src/invoice
+import ./src/lines
+import ./src/money
+import ./src/noise
+import ./src/printing
+import ./src/tariff
+import ./src/visit
+
+// Reads no files and no clock, so the same records and tariff always give the same invoice.
+pub fn bill(prices: Tariff, records: Visit) -> Invoice fails Contradiction | TooLarge uses nothing {
+  // These carry the claims in src/billing.stet over to this function.
+  claim succeeds == (billing.bill(prices, records) succeeds)
+  claim if succeeds { result == billing.bill(prices, records) }
+  claim (fails Contradiction(_)) == not visit.is_possible(records)
+  claim never panics except [dutch_time.netherlands]
+
+  billing.bill(prices, records)
+}
+
+// The invoice as a page for people, with Dutch times.
+pub fn to_text(billed: Invoice) -> Text { printing.to_text(billed) }
+
+// The invoice for other programs, with times in UTC.
+pub fn to_json(billed: Invoice) -> Text { printing.to_json(billed) }
+
+// The airport's prices.
+pub type Tariff = tariff.Tariff
+pub type FlightRates = tariff.FlightRates
+pub type ParkingRates = tariff.ParkingRates
+pub type PeriodMinutes = tariff.PeriodMinutes
+pub type RouteRebate = tariff.RouteRebate
+pub type ChargeKind = tariff.ChargeKind
+pub type Offer = tariff.Offer
+pub type RebatePercent = tariff.RebatePercent
+pub type NoiseTariff = noise.NoiseTariff
+pub type Classes = noise.Classes
+pub type NoiseClass = noise.NoiseClass
+pub type Margin = noise.Margin
+pub type Adjustment = noise.Adjustment
+
+// One visit's records.
+pub type Visit = visit.Visit
+pub type Aircraft = visit.Aircraft
+pub type NoiseFigures = visit.NoiseFigures
+pub type NoisePoint = visit.NoisePoint
+pub type NoiseLevel = visit.NoiseLevel
+pub type Decibels = visit.Decibels
+pub type Kilograms = visit.Kilograms
+pub type Flight = visit.Flight
+pub type PassengerCounts = visit.PassengerCounts
+pub type Routing = visit.Routing
+pub type Scan = visit.Scan
+pub type BagTag = visit.BagTag
+pub type Stay = visit.Stay
+pub type Time = visit.Time
+pub type AirlineCode = visit.AirlineCode
+pub type AirportCode = visit.AirportCode
+pub type Name = visit.Name
+
+// The invoice, and the basis of each line.
+pub type Invoice = invoice.Invoice
+pub type Heading = invoice.Heading
+pub type Rating = noise.Rating
+pub type FlightBill = invoice.FlightBill
+pub type Section = invoice.Section
+pub type Line = lines.Line
+pub type Basis = lines.Basis
+pub type Weight = lines.Weight
+pub type Tonnes = lines.Tonnes
+pub type Noise = lines.Noise
+pub type Minimum = lines.Minimum
+pub type Items = lines.Items
+pub type OnwardBags = lines.OnwardBags
+pub type Parking = lines.Parking
+pub type Rebate = lines.Rebate
+
+// Amounts.
+pub type Euro = money.Euro
+pub type Price = money.Price
+pub type Percent = money.Percent
+pub type Count = money.Count
+
+// Why a visit wasn't billed.
+pub type Contradiction = visit.Contradiction
+pub type TooLarge = money.TooLarge
