@@ -58,15 +58,17 @@ Proved of every invoice that `bill` returns:
 - Each line's amount follows from the numbers in its basis, and each total is the sum of its lines.
 
 Also proved:
-- A bag that comes in on one aircraft and leaves on another is billed once over the two visits, provided that at least one inbound scan marks it as a transfer. If none does, both visits bill it, which is the first open question in [NOTES.md](NOTES.md).
-- `bill` reports a contradiction exactly when the take-off isn't after the landing, there's no stand, or a stay runs backward, is listed twice, overlaps another or lies outside the visit.
+- A bag that comes in on one aircraft and leaves on another is billed once over the two visits, provided that an inbound scan marks it as a transfer and that it isn't also scanned for the first aircraft's departure. Otherwise both visits bill it, which is the first open question in [NOTES.md](NOTES.md).
+- `bill` reports a contradiction exactly when the take-off isn't after the landing, there's no stand, or a stay runs backward, is listed twice, overlaps another or lies outside the visit. Which of these it names is only tested.
 - It bills every other visit, unless the charges before any discount or rebate come to more than 92 quadrillion euros.
 - It can't crash, as long as its built-in rule for Dutch time can be read, which is tested.
 
-The proofs start at a `Tariff` and a `Visit`, and stop at an `Invoice`. The rest is only tested:
+The proofs take the records as they're given. A bag with two tags is two bags, and a stay that's left out or a figure that's wrong but in range isn't noticed.
+
+They start at a `Tariff` and a `Visit`, and stop at an `Invoice`. The rest is only tested:
 - **Printing.** On generated visits, each printed amount is worked out again from the basis beside it, each printed fact is compared with a separate model, and the JSON is read back. The example's two invoices are compared whole.
 - **Dutch time,** against the calendar: each change of the clocks from 1996 to 2100, and midnight on generated days.
 - **Reading and the command,** by examples, and on a visit with a million scans.
 - **Using the library from another project,** by examples.
 
-The range of each value, the spelling of codes and tags, and the order of the noise classes are checked at run time, as they're read from JSON. Code that builds a record with a value out of range panics there. The spelling rules are tested with each Latin-1 character in each position. They don't catch a code that's well formed but wrong.
+The range of each value, the spelling of codes and tags, and the order of the noise classes are checked at run time, as they're read from JSON. Code that builds a record with a value out of range panics there. The spelling rules are tested with each Latin-1 character in each position.

@@ -72,8 +72,8 @@ pub fn identify(inbound: [Scan], outbound: [Scan]) -> Bags {
   }
 }
 
-// A bag comes in on one aircraft and leaves on another, among any other scans. The second visit
-// always bills it, so it's billed once just when some inbound scan tells the first not to.
+// A bag comes in on one aircraft, isn't scanned for its departure, and leaves on another. The
+// second visit always bills it, so it's billed once just when an inbound scan marks it.
 pub proof fn changing_aircraft_is_billed_once(
   tag: BagTag,
   first_inbound: [Scan],

@@ -104,11 +104,22 @@ test "a bag that changes aircraft is billed once over both invoices, whatever it
   expect cost_of_changing_aircraft(each_transfer(), each_transfer()) == (0, 3.20)
 }
 
-// These two are the first open question in NOTES.md.
+// These three are the first open question in NOTES.md.
 test "a transfer that only the inbound scans show is billed once, as a local bag" {
   expect cost_of_changing_aircraft(each_transfer(), [:local, :local]) == (0, 1.90)
 }
 
 test "a transfer that no inbound scan shows is billed on both invoices" {
   expect cost_of_changing_aircraft([:local, :local], each_transfer()) == (0.85, 3.20)
+}
+
+test "a transfer that's also scanned for the first aircraft's departure is billed on both invoices" {
+  scan = Scan { tag: "0074999999", routing: :transfer }
+  var first = sample_visit(), second = sample_visit()
+  first.arrival.bag_scans.push(scan)
+  first.departure.bag_scans.push(scan)
+  second.departure.bag_scans.push(scan)
+
+  without = bill(sample_tariff(), sample_visit()).total
+  expect bill(sample_tariff(), each(first, second)).total - without == 3.20
 }
