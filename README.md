@@ -31,19 +31,21 @@ A `Tariff` and a `Visit` are plain records, which you can also build in code. `b
 
 ## How a visit is priced
 
-The arrival and the departure each have their own rates. [NOTES.md](NOTES.md) has the choices that the airport should confirm.
+The arrival and the departure each have their own rates. The visit's airline pays for both and gets its own rebates. Partners fly under each other's numbers, so a flight's number is only printed. There's no VAT, passenger tax or night surcharge. [NOTES.md](NOTES.md) has the smaller rules.
 
 | Charge | Rule |
 |-|-|
 | Weight | `per_tonne` for each started tonne of the maximum take-off weight, and for at least `minimum_tonnes`. |
 | Noise | The class's `percent` of the weight charge, which is a discount if it's negative. The aircraft's margin is its three certified limits less its three levels, and it takes the first class whose `min_margin` it reaches. The classes run from the quietest, and the last has no `min_margin`. An aircraft without figures takes `default_class`. |
-| Minimum | Raises weight and noise together to `minimum_charge`. |
+| Minimum | Raises weight and noise together to `minimum_charge`. Both minimums come before rebates, so a rebate can bring a charge below them. |
 | Passengers | The gate's local and transfer counts, each at its own rate. |
 | Bags | Each tag counts once. A bag transfers if any scan says so, or if it's on both flights. The flight that takes it away pays `transfer_bag`, and the one that brought it pays nothing. Any other bag pays its flight's `local_bag`. |
 | Parking | From the first on-blocks to the last off-blocks, towing included. After `free_minutes`, each started period costs `per_tonne` for the same tonnes as the weight charge. |
 | Rebates | For one airline's flights to or from one airport, from `first_day` through `last_day` in Dutch time. Each offers a `percent`, or an amount `per_passenger` or `per_flight`, off that flight's `runway` (weight, noise and minimum), `passengers` or `bags` charges. What those charges can't cover is lost. |
 
 Prices are in whole cents. A percentage is rounded on its own line to the nearest cent, with half a cent going away from zero.
+
+One visit's records can't show what another visit billed, so billing a transferring bag once relies on the baggage hall. It's billed twice if no inbound scan marks it as a transfer, if it's offloaded but left in that departure's scans, or if it's listed under two tags. One that only the inbound scans mark leaves at the local rate, and one that never flies on is billed to nobody.
 
 ## What's proved, and what's tested
 
@@ -58,7 +60,7 @@ Proved of every invoice that `bill` returns:
 - Each line's amount follows from the numbers in its basis, and each total is the sum of its lines.
 
 Also proved:
-- A bag that comes in on one aircraft and leaves on another is billed once over the two visits, provided that an inbound scan marks it as a transfer and that it isn't also scanned for the first aircraft's departure. Otherwise both visits bill it, which is the first open question in [NOTES.md](NOTES.md).
+- A bag that comes in on one aircraft and leaves on another is billed once over the two visits, provided that an inbound scan marks it as a transfer and that it isn't also scanned for the first aircraft's departure. Otherwise both visits bill it.
 - `bill` reports a contradiction exactly when the take-off isn't after the landing, there's no stand, or a stay runs backward, is listed twice, overlaps another or lies outside the visit. Which of these it names is only tested.
 - It bills every other visit, unless the charges before any discount or rebate come to more than 92 quadrillion euros.
 - It can't crash, as long as its built-in rule for Dutch time can be read, which is tested.

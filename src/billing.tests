@@ -104,7 +104,7 @@ test "a bag that changes aircraft is billed once over both invoices, whatever it
   expect cost_of_changing_aircraft(each_transfer(), each_transfer()) == (0, 3.20)
 }
 
-// These three are the first open question in NOTES.md.
+// These three are the limit that README.md gives: one visit can't show what another billed.
 test "a transfer that only the inbound scans show is billed once, as a local bag" {
   expect cost_of_changing_aircraft(each_transfer(), [:local, :local]) == (0, 1.90)
 }
