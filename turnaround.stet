@@ -72,6 +72,7 @@ pub type Section = invoice.Section
 pub type Line = lines.Line
 pub type Basis = lines.Basis
 pub type Weight = lines.Weight
+pub type InvoicedKilograms = lines.InvoicedKilograms
 pub type Tonnes = lines.Tonnes
 pub type Noise = lines.Noise
 pub type Minimum = lines.Minimum

@@ -3,7 +3,7 @@
 import json { Json }
 import ./money { Count, Euro, Percent, Price }
 import ./tariff { Offer }
-import ./visit { Kilograms, Name, PassengerCounts, Routing }
+import ./visit { Name, PassengerCounts, Routing }
 
 pub type Basis =
   | weight(Weight)
@@ -19,7 +19,10 @@ pub Basis is Json { tag = :member("type") }
 
 pub type Tonnes = Int where it >= 1
 
-pub data Weight { max_takeoff_kg: Kilograms, tonnes: Tonnes, per_tonne: Price }
+// Wider than a visit's weight, so that invoices from before the 600 kg limit can still be read.
+pub type InvoicedKilograms = Int where it >= 1, "must be at least 1"
+
+pub data Weight { max_takeoff_kg: InvoicedKilograms, tonnes: Tonnes, per_tonne: Price }
 pub data Noise { class: Name, percent: Percent, weight_charge: Price }
 pub data Minimum { minimum: Price, charged: Price }
 pub data Items { routing: Routing, count: Count, price: Price }

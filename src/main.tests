@@ -28,6 +28,11 @@ fn expect_invalid(what: Str, before: Str, after: Str, message: Str) {
     == CommandResult { exit_code: 1, stderr: "turnaround: invalid {what}: {message}\n" }
 }
 
+fn expect_total(outcome: CommandResult, total: Str) {
+  expect outcome.exit_code == 0
+  expect outcome.stdout.words().last() == total
+}
+
 test "the sample's invoice" with scenarios {
   with_tool(() => {
     expect run_command("tariff.json visit.json") == CommandResult { stdout: invoice_text }
@@ -58,7 +63,7 @@ test "a wrong value is refused by name" with scenarios {
   with_tool(() => {
     expect_invalid("tariff", "4.10", "-4.10", `"arrival.per_tonne": can't be negative`)
     expect_invalid("visit", ": 64", ": -64", `"arrival.passengers.local": can't be negative`)
-    expect_invalid("visit", "73708", "0", `"aircraft.max_takeoff_kg": must be at least 1`)
+    expect_invalid("visit", "73708", "0", `"aircraft.max_takeoff_kg": must be at least 600`)
     expect_invalid("visit", `"KL"`, `"kl"`, `"airline": must be an IATA airline code, such as KL`)
   })
 }
@@ -91,8 +96,8 @@ test "a value that's just out of range is refused" with scenarios {
     percent = `"new_routes[1].offer.percent": must be 0 to 100`
     expect_invalid("tariff", ": 25 ", each(": -0.01 ", ": 100.01 "), percent)
 
-    level = `"aircraft.noise.lateral.limit": must be above 0 and below 200`
-    expect_invalid("visit", "96.8", "200.0", level)
+    level = `"aircraft.noise.lateral.limit": must be 50 to 130`
+    expect_invalid("visit", "96.8", each("49.9", "130.1", "200.0"), level)
 
     early = `"arrival.runway_time": must be in the years 0 to 9999`
     expect_invalid("visit", "2027-04-06T08:05", "0000-01-01T01:59", early)
@@ -141,7 +146,7 @@ test "the minimums and the rebates may be left out, and then there are none" wit
       "tariff.json",
       rates.lines().filter(line => not line.contains("minimum")).join("\n") + "}",
     )
-    printed = run_edited("visit.json", "73708", "1").stdout
+    printed = run_edited("visit.json", "73708", "600").stdout
     expect printed.count(" 1 t x") == 3
     expect not printed.contains(each("Minimum", "Rebate"))
   })
@@ -183,9 +188,36 @@ test "noise classes have to give every aircraft exactly one class" with scenario
 test "doubtful noise figures are refused, and not taken for missing ones" with scenarios {
   with_tool(() => {
     level = `"aircraft.noise.lateral.level"`
-    expect_invalid("visit", "93.8", each("0", "938"), "{level}: must be above 0 and below 200")
+    expect_invalid(
+      "visit",
+      "93.8",
+      each("0", "9.4", "49.9", "130.1", "938"),
+      "{level}: must be 50 to 130",
+    )
     expect run_edited("visit.json", `"noise"`, `"noize"`).exit_code == 1
     expect run_edited("visit.json", `"level": 93.8, `, "").exit_code == 1
+  })
+}
+
+test "a noise level or limit may be 50 or 130" with scenarios {
+  with_tool(() => {
+    (before, after, class, total) = each(
+      ("93.8", "50.0", "A", "2,150.73"),
+      ("93.8", "130.0", "D", "2,515.05"),
+      ("96.8", "50.0", "D", "2,515.05"),
+      ("96.8", "130.0", "A", "2,150.73"),
+    )
+    outcome = run_edited("visit.json", before, after)
+    expect outcome.stdout.contains("class {class} (cumulative")
+    expect_total(outcome, total)
+  })
+}
+
+test "a weight below 600 kg is refused, since it may be in tonnes" with scenarios {
+  with_tool(() => {
+    message = `"aircraft.max_takeoff_kg": must be at least 600`
+    expect_invalid("visit", "73708", each("74", "599"), message)
+    expect_total(run_edited("visit.json", "73708", "600"), "1,989.11")
   })
 }
 

@@ -55,7 +55,7 @@ const class_percents = [55, 0, -15, -100]
 // The aircraft lands at 23:00 on day 1, so many visits end on another day.
 const landing_minute = 23 * 60
 
-fn World.kilograms(self) -> Int { max(@quarter_tonnes * 250, 1) }
+fn World.kilograms(self) -> Int { max(@quarter_tonnes * 250, 600) }
 fn World.period_minutes(self) -> Int { (@period_quarters + 1) * 15 }
 fn World.stops(self) -> List<Stop> { [@first_stop] + @later_stops }
 

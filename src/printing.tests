@@ -2,7 +2,7 @@
 import ./billing { bill }
 import ./invoice { Invoice }
 import ./model { World }
-import ./samples { invoice_text, sample_tariff, sample_visit }
+import ./samples { invoice_json, invoice_text, sample_tariff, sample_visit }
 import ./tariff { RouteRebate }
 
 // Reads a number such as 2,368.15, 74 or -12.5% in hundredths.
@@ -85,4 +85,9 @@ test "a rebate shows all of the passengers, and what earlier rebates have left" 
 test "the JSON holds the whole invoice" (world: World) {
   billed = world.invoice()
   expect json.decode_strict<Invoice>(to_json(billed)) == billed
+}
+
+test "an earlier invoice still opens, even if its weight would now be refused" {
+  earlier = json.decode_strict<Invoice>(invoice_json.replace("73708", "74"))
+  expect to_text(earlier).contains("certified 74 kg")
 }

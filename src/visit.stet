@@ -19,7 +19,9 @@ fn is_airport_code(text: Str) -> Bool {
 }
 
 pub type Name = Text where not it.is_blank(), "can't be blank"
-pub type Kilograms = Int where it >= 1, "must be at least 1"
+
+// A maximum take-off weight. Anything lighter was probably given in tonnes.
+pub type Kilograms = Int where it >= 600, "must be at least 600"
 
 // The Dutch clock can't show a later or an earlier time, so the invoice would misstate it.
 pub type Time = Moment
@@ -44,9 +46,8 @@ pub data NoisePoint { level: NoiseLevel, limit: NoiseLevel }
 
 pub type Decibels = Decimal(1)  // in EPNdB
 
-// A 0 that stood for "unknown" would earn the quietest class, and no sound in air reaches
-// 200, so that's a lost decimal point.
-pub type NoiseLevel = Decibels where 0 < it < 200, "must be above 0 and below 200"
+// A misplaced decimal point, or a 0 that stood for "unknown", would change the aircraft's class.
+pub type NoiseLevel = Decibels where 50 <= it <= 130, "must be 50 to 130"
 
 pub data Flight {
   number: Name,
