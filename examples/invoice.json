@@ -16,6 +16,7 @@
   "arrival": {
     "number": "KL1142",
     "airport": "OSL",
+    "runway_time": "2027-04-06T06:05:00.000Z",
     "runway": {
       "charges": [
         {
@@ -94,6 +95,7 @@
   "departure": {
     "number": "KL1953",
     "airport": "TLL",
+    "runway_time": "2027-04-06T13:20:00.000Z",
     "runway": {
       "charges": [
         {

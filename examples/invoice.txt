@@ -7,6 +7,7 @@ Tariff    Polderveld Airport 2027
 Charge         Basis                                                      EUR
 
 Arrival        KL1142 from OSL
+               landed 2027-04-06 08:05:00 CEST
   Weight       74 t x 4.10 (certified 73,708 kg)                       303.40
   Noise        class C: 12.5% of 303.40                                 37.93
   Passengers   64 local x 1.50                                          96.00
@@ -16,6 +17,7 @@ Arrival        KL1142 from OSL
   Subtotal                                                             439.03
 
 Departure      KL1953 to TLL
+               took off 2027-04-06 15:20:00 CEST
   Weight       74 t x 5.25 (certified 73,708 kg)                       388.50
   Noise        class C: 12.5% of 388.50                                 48.56
   Rebate       New route TLL: 500.00 a flight, at most 437.06         -437.06

@@ -29,7 +29,9 @@ spec fn has_its_rebates(
 }
 
 spec fn names(billed: FlightBill, flight: Flight) -> Bool {
-  billed.number == flight.number and billed.airport == flight.airport
+  billed.number == flight.number
+    and billed.airport == flight.airport
+    and billed.runway_time == flight.runway_time
 }
 
 spec fn is_paid_in_full(billed: FlightBill) -> Bool {

@@ -4,7 +4,7 @@ import ./lines { Basis, Line, Rebate }
 import ./money { Euro }
 import ./noise { Rating }
 import ./tariff { Offer }
-import ./visit { AirlineCode, AirportCode, Name, PassengerCounts }
+import ./visit { AirlineCode, AirportCode, Name, PassengerCounts, Time }
 
 pub spec fn cents_in(items: [Line]) -> Int { items.sum(line => line.amount.units) }
 
@@ -61,6 +61,8 @@ internal fn Section.grant(edit self, name: Name, offer: Offer, passengers: Passe
 pub type FlightBill {
   pub readonly number: Name,
   pub readonly airport: AirportCode,
+  // `bill` always gives this. It's none only in JSON from before invoices had it.
+  pub readonly runway_time: Time?,
   pub readonly runway: Section,
   pub readonly passengers: Section,
   pub readonly bags: Section,
@@ -77,7 +79,15 @@ internal fn FlightBill.new(
   take bags: Section,
 ) -> FlightBill {
   total = money.add(money.add(runway.total, passengers.total), bags.total)
-  FlightBill { number: flight.number, airport: flight.airport, runway, passengers, bags, total }
+  FlightBill {
+    number: flight.number,
+    airport: flight.airport,
+    runway_time: flight.runway_time,
+    runway,
+    passengers,
+    bags,
+    total,
+  }
 }
 
 pub data Heading {

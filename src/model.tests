@@ -204,12 +204,14 @@ fn World.rows(self) -> List<Text> {
   counts = @bag_counts()
   (arriving_bags, departing_bags) = @bag_cents()
   rows.push("Arrival KL1 from {@arrival.airport()}")
+  rows.push("landed {clock_after_landing(0)}")
   rows += @runway_and_passenger_rows(@arrival, 1)
   rows.push("Bags {counts.arriving} local x {euros(@arrival.rates.bag)}")
   rows.push("Bags {counts.onward} transfer, billed to the onward flight")
   rows += @rebate_rows(@arrival, 1, :bags, arriving_bags)
 
   rows += ["Subtotal", "", "Departure KL2 to {@departure.airport()}"]
+  rows.push("took off {clock_after_landing(@visit_minutes() * 60)}")
   rows += @runway_and_passenger_rows(@departure, @departure_day())
   rows.push("Bags {counts.departing} local x {euros(@departure.rates.bag)}")
   rows.push("Bags {counts.transfer} transfer x {euros(@transfer_bag)}")
@@ -219,12 +221,12 @@ fn World.rows(self) -> List<Text> {
   rows += ["Subtotal", "", "On the ground"]
   rows.push("Parking {periods} of {@period_minutes()} min x {@tonnes()} t x {euros(@parking_rate)}")
   rows.push("parked {(@parked_seconds() + 59) / 60} min, first {@free_minutes} min free")
-  rows.push("{clock_after_on_blocks(0)} to {clock_after_on_blocks(@parked_seconds())}")
+  rows.push("{clock_after_landing(60)} to {clock_after_landing(60 + @parked_seconds())}")
   rows + ["", "Total"]
 }
 
-fn clock_after_on_blocks(seconds: Int) -> Text {
-  at = (landing_minute + 1) * 60 + seconds
+fn clock_after_landing(seconds: Int) -> Text {
+  at = landing_minute * 60 + seconds
   clock = [at / 3600 % 24, at / 60 % 60, at % 60].map(part => part.zero_pad(2)).join(":")
   "{date(1 + at / 86_400)} {clock} CEST"
 }

@@ -20,8 +20,8 @@ pub fn to_text(bill: Invoice) -> Text {
   ]
 
   var rows: List<List<Text>> = [["Charge", "Basis", "EUR"]]
-  add_flight(edit rows, "Arrival", "from", bill.arrival)
-  add_flight(edit rows, "Departure", "to", bill.departure)
+  add_flight(edit rows, "Arrival", "from", "landed", bill.arrival)
+  add_flight(edit rows, "Departure", "to", "took off", bill.departure)
   rows.push([])
   rows.push(["On the ground"])
   add_section(edit rows, bill.parking)
@@ -37,9 +37,16 @@ fn explain_rating(rating: Rating) -> Text {
   "class {rating.class.name} (cumulative margin {margin} EPNdB)"
 }
 
-fn add_flight(edit rows: List<List<Text>>, title: Str, direction: Str, flight: FlightBill) {
+fn add_flight(
+  edit rows: List<List<Text>>,
+  title: Str,
+  direction: Str,
+  verb: Str,
+  flight: FlightBill,
+) {
   rows.push([])
   rows.push([title, "{flight.number} {direction} {flight.airport}"])
+  if flight.runway_time is some(moment) { rows.push(["", "{verb} {dutch_time.format(moment)}"]) }
   add_section(edit rows, flight.runway)
   add_section(edit rows, flight.passengers)
   add_section(edit rows, flight.bags)

@@ -2,8 +2,9 @@
 import ./billing { bill }
 import ./invoice { Invoice }
 import ./model { World }
-import ./samples { invoice_json, invoice_text, sample_tariff, sample_visit }
+import ./samples { invoice_json, invoice_text, sample_tariff, sample_visit, visit_json }
 import ./tariff { RouteRebate }
+import ./visit { Visit }
 
 // Reads a number such as 2,368.15, 74 or -12.5% in hundredths.
 fn hundredths(word: Str) -> Int? {
@@ -53,7 +54,7 @@ fn audit(printed: Str) -> Int {
         subtotal = 0
       }
       ["Total", amount] => stated_totals.push(hundredths(amount))
-      else => {}  // a heading, or the parking times
+      else => {}  // a heading, or a line of times
     }
   }
 
@@ -90,4 +91,20 @@ test "the JSON holds the whole invoice" (world: World) {
 test "an earlier invoice still opens, even if its weight would now be refused" {
   earlier = json.decode_strict<Invoice>(invoice_json.replace("73708", "74"))
   expect to_text(earlier).contains("certified 74 kg")
+}
+
+test "an earlier invoice without runway times still opens, and is printed as it was" {
+  without_times = invoice_json.lines().filter(line => not line.contains("runway_time"))
+  earlier = json.decode_strict<Invoice>(without_times.join("\n"))
+  expect to_json(earlier).lines() == without_times
+  expect to_text(earlier).lines() == invoice_text.lines()
+    .filter(line => not line.contains("landed") and not line.contains("took off"))
+}
+
+test "a runway time is printed by the Dutch clock, and is in UTC in the JSON" {
+  var records = json.decode_strict<Visit>(visit_json.replace("2027-04-06", "2027-01-06"))
+  records.arrival.runway_time += 250ms
+  billed = bill(sample_tariff(), records)
+  expect to_text(billed).contains(" landed 2027-01-06 07:05:00.250 CET\n")
+  expect to_json(billed).contains(`"runway_time": "2027-01-06T06:05:00.250Z"`)
 }

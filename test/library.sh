@@ -86,6 +86,8 @@ fn small_visit() -> Visit {
 test "records can be built in code, and the amounts and their bases read" {
   billed = turnaround.bill(small_tariff(), small_visit())
   expect billed.heading.noise.margin == 15
+  expect billed.arrival.runway_time == time.parse("2027-04-06T08:00:00Z")
+  expect billed.departure.runway_time == time.parse("2027-04-06T09:00:00Z")
   expect billed.arrival.total == 15 + 5
   expect billed.departure.total == 20 - 7 + 5 + 5
   expect billed.total == 20 + 23 + 60
