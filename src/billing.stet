@@ -51,10 +51,13 @@ spec fn gross_cents(flight: Flight, tonnes: Tonnes, class: NoiseClass, rates: Fl
 
 // Fails with a `visit.Contradiction` if the records disagree, or with `money.TooLarge`.
 pub fn bill(prices: Tariff, records: Visit) -> Invoice uses nothing {
-  claim (fails visit.Contradiction(_)) == not visit.is_possible(records)
+  claim (fails visit.Contradiction(_))
+    == not (visit.is_possible(records)
+      and visit.taxis_within(records, prices.parking.max_taxi_minutes))
   claim never panics except [dutch_time.netherlands]
 
-  // Every possible visit is billed, unless its charges together don't fit in 64 bits of cents.
+  // Every possible visit is billed, unless a taxi is too long or its charges together don't fit in
+  // 64 bits of cents.
   claim every from: Moment, until: Moment {
     weight = runway.billed_tonnes(records.aircraft.max_takeoff_kg, prices.minimum_tonnes)
     class = noise.rate(prices.noise, records.aircraft.noise).class
@@ -66,6 +69,7 @@ pub fn bill(prices: Tariff, records: Visit) -> Invoice uses nothing {
       + tags.departing_transfer.size * prices.transfer_bag.units
       + parking.periods_owed(until - from, prices.parking) * weight * prices.parking.per_tonne.units
     if visit.is_possible(records)
+        and visit.taxis_within(records, prices.parking.max_taxi_minutes)
         and parking.spans(records.stands, from, until)
         and money.fits(gross) {
       succeeds
@@ -109,6 +113,14 @@ pub fn bill(prices: Tariff, records: Visit) -> Invoice uses nothing {
             * prices.parking.per_tonne.units
       }
     }
+  }
+
+  // No more than the longest taxi is left off either end of the parking clock.
+  claim if succeeds {
+    longest = prices.parking.max_taxi_minutes * 60_000_000
+    result.parking.bases() is [:parking(clock)]
+      and 0 <= (clock.from - records.arrival.runway_time).micros() <= longest
+      and 0 <= (records.departure.runway_time - clock.until).micros() <= longest
   }
 
   // Each flight gets the rebates for its own route and day, and parking gets none.
@@ -155,6 +167,7 @@ pub fn bill(prices: Tariff, records: Visit) -> Invoice uses nothing {
   }
 
   if records.contradiction() is some(contradiction) { fail contradiction }
+  if records.long_taxi(prices.parking.max_taxi_minutes) is some(too_long) { fail too_long }
 
   aircraft = records.aircraft
   rating = noise.rate(prices.noise, aircraft.noise)

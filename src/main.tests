@@ -130,6 +130,42 @@ test "records that disagree get no invoice" with scenarios {
   })
 }
 
+test "a taxi of over 90 minutes gets no invoice" with scenarios {
+  with_tool(() => {
+    expect_total(run_edited("visit.json", "15:20:00", "16:36:00"), "2,249.34")
+    expect_contradiction(
+      "15:20:00",
+      "16:36:01",
+      "taxi out took 91 minutes (limit 90): a stay may be missing",
+    )
+    expect_contradiction(
+      first_stay(),
+      "",
+      "taxi in took 103 minutes (limit 90): a stay may be missing",
+    )
+  })
+}
+
+fn first_stay() -> Str {
+  visit_json.lines().first_where(line => line.contains("D7")) else panic("the sample uses D7")
+}
+
+test "the tariff may give the longest taxi, in whole minutes from 0" with scenarios {
+  with_tool(() => {
+    field = `0.35, "max_taxi_minutes":`
+    expect_invalid("tariff", "0.35", "{field} -1", `"parking.max_taxi_minutes": can't be negative`)
+    expect_invalid(
+      "tariff",
+      "0.35",
+      "{field} 90.5",
+      `"parking.max_taxi_minutes": must be a whole number`,
+    )
+
+    write_file("tariff.json", tariff_json.replace("0.35", "{field} 103"))
+    expect_total(run_edited("visit.json", first_stay(), ""), "2,223.44")
+  })
+}
+
 test "an amount that doesn't fit gets no invoice" with scenarios {
   with_tool(() => {
     message = "turnaround: can't bill this visit: an amount is too large to bill\n"

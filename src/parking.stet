@@ -47,7 +47,7 @@ fn measure(stays: [Stay], tonnes: Tonnes, rates: ParkingRates) -> Parking {
 
   first = stays.min_by(stay => stay.on_blocks) else never
   last = stays.max_by(stay => stay.off_blocks) else never
-  minutes = (last.off_blocks - first.on_blocks).micros().ceil_div(60_000_000)
+  minutes = visit.started_minutes(last.off_blocks - first.on_blocks)
 
   Parking {
     from: first.on_blocks,

@@ -30,7 +30,8 @@ pub data FlightRates {
 pub data ParkingRates {
   free_minutes: Count,
   period_minutes: PeriodMinutes,
-  per_tonne: Price,  // for each period that's begun after the free time
+  per_tonne: Price,              // for each period that's begun after the free time
+  max_taxi_minutes: Count = 90,  // between the runway and the first or the last stand
 }
 
 pub type PeriodMinutes = Int where it >= 1, "must be at least 1"

@@ -83,6 +83,8 @@ pub type Contradiction =
   | stay_runs_backward(stand: Text)
   | stay_outside_visit(stand: Text)
   | stays_overlap(first: Text, second: Text)
+  | taxi_in_too_long(minutes: Count, limit: Count)
+  | taxi_out_too_long(minutes: Count, limit: Count)
 
 Contradiction is Shown {
   fn text(self) -> LogLine {
@@ -92,9 +94,18 @@ Contradiction is Shown {
       :stay_runs_backward(stand) => "off-blocks is before on-blocks at stand {stand}"
       :stay_outside_visit(stand) => "the stay at stand {stand} isn't between landing and take-off"
       :stays_overlap(first, second) => "the stays at stands {first} and {second} overlap"
+      :taxi_in_too_long(minutes, limit) => "taxi in {explain_long_taxi(minutes, limit)}"
+      :taxi_out_too_long(minutes, limit) => "taxi out {explain_long_taxi(minutes, limit)}"
     }
   }
 }
+
+fn explain_long_taxi(minutes: Count, limit: Count) -> LogLine {
+  taken: LogLine = if minutes == 1 { "1 minute" } else { "{minutes} minutes" }
+  "took {taken} (limit {limit}): a stay may be missing"
+}
+
+expect explain_long_taxi(1, 0) == "took 1 minute (limit 0): a stay may be missing"
 
 // True if an aircraft could have done what the records say.
 pub spec fn is_possible(records: Visit) -> Bool {
@@ -138,3 +149,31 @@ pub fn Visit.contradiction(self) -> Contradiction? {
 fn Stay.overlaps(self, other: Stay) -> Bool {
   self == other or (@on_blocks < other.off_blocks and other.on_blocks < @off_blocks)
 }
+
+// True if a stay begins within `limit` minutes of the landing, and one ends within that of the
+// take-off.
+pub spec fn taxis_within(records: Visit, limit: Int) -> Bool {
+  landing = records.arrival.runway_time
+  takeoff = records.departure.runway_time
+  records.stands.any(stay => (stay.on_blocks - landing).micros() <= limit * 60_000_000)
+    and records.stands.any(stay => (takeoff - stay.off_blocks).micros() <= limit * 60_000_000)
+}
+
+// Taxiing is free, so if the first or the last stay were missing, its parking would be lost.
+internal fn Visit.long_taxi(self, limit: Count) -> Contradiction? {
+  proved require @stands.size > 0
+
+  claim (result is none) == taxis_within(self, limit)
+
+  first = @stands.min_by(stay => stay.on_blocks) else never
+  taxi_in = started_minutes(first.on_blocks - @arrival.runway_time)
+  if taxi_in > limit { return :taxi_in_too_long(taxi_in, limit) }
+
+  last = @stands.max_by(stay => stay.off_blocks) else never
+  taxi_out = started_minutes(@departure.runway_time - last.off_blocks)
+  if taxi_out > limit { return :taxi_out_too_long(taxi_out, limit) }
+
+  none
+}
+
+pub fn started_minutes(elapsed: Duration) -> Int { elapsed.micros().ceil_div(60_000_000) }

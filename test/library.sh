@@ -103,6 +103,10 @@ test "the two kinds of refusal can be told apart" {
   no_stand = Visit { ..small_visit(), stands: [] }
   expect turnaround.bill(small_tariff(), no_stand) fails Contradiction.no_stand
 
+  var slow = small_visit()
+  slow.departure.runway_time += 2h
+  expect turnaround.bill(small_tariff(), slow) fails Contradiction.taxi_out_too_long(120, 90)
+
   too_dear = Tariff { ..small_tariff(), transfer_bag: 92_233_720_368_547_758 }
   expect turnaround.bill(too_dear, small_visit()) fails TooLarge {}
 }
