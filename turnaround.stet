@@ -36,6 +36,7 @@ pub type Tariff = tariff.Tariff
 pub type FlightRates = tariff.FlightRates
 pub type ParkingRates = tariff.ParkingRates
 pub type PeriodMinutes = tariff.PeriodMinutes
+pub type RouteRebates = tariff.RouteRebates
 pub type RouteRebate = tariff.RouteRebate
 pub type ChargeKind = tariff.ChargeKind
 pub type Offer = tariff.Offer

@@ -289,6 +289,37 @@ test "a rebate that makes no sense is refused" with scenarios {
   })
 }
 
+// Bills the sample with its rebate on passengers listed again, for these days.
+fn run_with_copy(percent: Int, first_day: Str, last_day: Str) -> CommandResult {
+  again = """
+    \{ "name": "New route TLL", "airline": "KL", "airport": "TLL", "applies_to": "passengers",
+      "first_day": "{first_day}", "last_day": "{last_day}", "offer": \{ "percent": {percent} } }
+    """
+  run_edited("tariff.json", "\n  ]", ", {again}]")
+}
+
+test "a rebate that's listed twice for a day is refused, even if it's not earned" with scenarios {
+  with_tool(() => {
+    message = "two rebates overlap: they have the same name, airline, airport and applies_to, and share a day"
+    refusal = CommandResult {
+      exit_code: 1,
+      stderr: "turnaround: invalid tariff: \"new_routes\": {message}\n",
+    }
+
+    write_file("visit.json", visit_json.replace("TLL", each("TLL", "RIX")))
+    expect run_with_copy(25, "2027-03-28", "2027-10-30") == refusal
+    expect run_with_copy(10, "2027-10-30", "2028-03-25") == refusal
+    expect run_with_copy(10, "2026-10-25", "2027-03-28") == refusal
+  })
+}
+
+test "a rebate may be listed again for the days before or after it" with scenarios {
+  with_tool(() => {
+    expect_total(run_with_copy(10, "2027-10-31", "2028-03-25"), "2,249.34")
+    expect_total(run_with_copy(10, "2026-10-25", "2027-03-27"), "2,249.34")
+  })
+}
+
 test "a time that the invoice can't show is refused" with scenarios {
   with_tool(() => {
     late = each("+018000-04-06T15:20:00Z", "9999-12-31T23:00:00Z")

@@ -7,7 +7,7 @@ import ./money { Euro, Percent }
 import ./noise { NoiseClass, NoiseTariff }
 import ./printing
 import ./samples { moment }
-import ./tariff { ChargeKind, FlightRates, Offer, ParkingRates, RouteRebate, Tariff }
+import ./tariff { ChargeKind, FlightRates, Offer, ParkingRates, RouteRebate, RouteRebates, Tariff }
 import ./visit {
   Aircraft, Decibels, Flight, NoiseFigures, NoisePoint, PassengerCounts, Routing, Scan, Stay, Visit,
 }
@@ -118,9 +118,21 @@ fn World.periods(self) -> Int {
 
 fn World.parking_cents(self) -> Int { @periods() * @tonnes() * @parking_rate }
 
+fn Scheme.is_current(self, day: Int) -> Bool { @first_day <= day <= @first_day + @extra_days }
+
 fn Scheme.applies(self, leg: Leg, day: Int, kind: ChargeKind) -> Bool {
-  is_current = @first_day <= day <= @first_day + @extra_days
-  not @is_rival and @kind == kind and leg.is_new_route and is_current
+  not @is_rival and @kind == kind and leg.is_new_route and @is_current(day)
+}
+
+fn Scheme.clashes(self, other: Scheme) -> Bool {
+  @is_rival == other.is_rival
+    and @kind == other.kind
+    and any day in 0..=6 { @is_current(day) and other.is_current(day) }
+}
+
+// Schemes share one name wherever a tariff allows that.
+fn World.scheme_name(self, at: Int) -> Text {
+  if @schemes[..at].any(earlier => earlier.clashes(@schemes[at])) { "Route-{at}" } else { "Route" }
 }
 
 fn Scheme.offered(self, leg: Leg, charged: Int) -> Int {
@@ -151,14 +163,16 @@ fn euros(cents: Int) -> Text { "{(cents / 100).with_commas()}.{(cents % 100).zer
 
 fn World.rebate_rows(self, leg: Leg, day: Int, kind: ChargeKind, charged: Int) -> List<Text> {
   var rows = List<Text>(), left = charged
-  for scheme in @schemes.filter(scheme => scheme.applies(leg, day, kind)) {
+  for at, scheme in @schemes {
+    if not scheme.applies(leg, day, kind) { continue }
+
     offer = match scheme.deal {
       :percent(percent) => "{percent}% of {euros(charged)}"
       :per_passenger(cents) => "{leg.local + leg.transfer} passengers x {euros(cents)}"
       :per_flight(cents) => "{euros(cents)} a flight"
     }
 
-    rows.push("Rebate {scheme.name()}: {offer}, at most {euros(left)}")
+    rows.push("Rebate {@scheme_name(at)}: {offer}, at most {euros(left)}")
     left = max(left - scheme.offered(leg, charged), 0)
   }
 
@@ -247,13 +261,11 @@ fn Rates.to_input(self) -> FlightRates {
   }
 }
 
-fn Scheme.name(self) -> Text { "Route-{@first_day}-{@extra_days}" }
-
 fn Leg.airport(self) -> Text {
   if @is_new_route { "TLL" } else { "OSL" }
 }
 
-fn Scheme.to_input(self) -> RouteRebate {
+fn Scheme.to_input(self, name: Str) -> RouteRebate {
   offer: Offer = match @deal {
     :percent(percent) => :percent(Percent(percent))
     :per_passenger(cents) => :per_passenger(Euro.units(cents))
@@ -261,7 +273,7 @@ fn Scheme.to_input(self) -> RouteRebate {
   }
 
   RouteRebate {
-    name: @name(),
+    name,
     airline: if @is_rival { "BT" } else { "KL" },
     airport: "TLL",
     first_day: date(@first_day),
@@ -290,7 +302,7 @@ fn World.to_tariff(self) -> Tariff {
       period_minutes: @period_minutes(),
       per_tonne: Euro.units(@parking_rate),
     },
-    new_routes: @schemes.map(scheme => scheme.to_input()),
+    new_routes: List.filled_by(@schemes.size, at => @schemes[at].to_input(@scheme_name(at))),
   }
 }
 
@@ -365,4 +377,15 @@ fn without_amounts(printed: Str) -> List<Text> {
 
 test "every printed fact agrees with the model" (world: World) {
   expect without_amounts(printing.to_text(world.invoice())) == world.rows()
+}
+
+test "rebates are refused just when two of one name clash" (named: List<(Few, Scheme)>) {
+  has_clash = any later in 0..named.size {
+    named[..later].any(
+      ((name, scheme)) => name == named[later].0 and scheme.clashes(named[later].1)
+    )
+  }
+
+  rebates = named.map(((name, scheme)) => scheme.to_input("Route-{name}"))
+  expect (RouteRebates.of(rebates) is none) == has_clash
 }

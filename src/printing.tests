@@ -72,8 +72,9 @@ test "every printed amount follows from the basis that's printed beside it" (wor
 test "a rebate shows all of the passengers, and what earlier rebates have left" {
   var prices = sample_tariff()
   route = prices.new_routes[1]
-  prices.new_routes.push(RouteRebate { ..route, offer: :per_passenger(10) })
-  prices.new_routes.append([route, route])
+  prices.new_routes.push(RouteRebate { ..route, name: "Second", offer: :per_passenger(10) })
+  prices.new_routes.push(RouteRebate { ..route, name: "Third" })
+  prices.new_routes.push(RouteRebate { ..route, name: "Fourth" })
 
   printed = to_text(bill(prices, sample_visit()))
   expect printed.contains("25% of 2,368.15, at most 2,368.15")

@@ -7,7 +7,13 @@ import ./tariff { Offer, Tariff }
 // bags.
 fn bill_with(kind: ChargeKind, offers: [Offer]) -> Invoice {
   route = sample_tariff().new_routes[0]
-  new_routes = offers.map(offer => RouteRebate { ..route, applies_to: kind, offer })
+  new_routes = List.filled_by(offers.size, at => RouteRebate {
+    ..route,
+    name: "Offer {at}",
+    applies_to: kind,
+    offer: offers[at],
+  })
+
   bill(Tariff { ..sample_tariff(), new_routes }, sample_visit())
 }
 
@@ -27,6 +33,19 @@ test "what's over the charges is lost, and doesn't spill into other charges" {
 test "rebates add up until the charges are used up" {
   billed = bill_with(:runway, [:percent(60), :percent(30), :percent(30), :per_flight(1)])
   expect billed.departure.runway.rebates.map(line => line.amount) == [-262.24, -131.12, -43.70, 0]
+}
+
+test "rebates with different names combine" {
+  var prices = sample_tariff()
+  prices.new_routes.push(RouteRebate {
+    ..prices.new_routes[1],
+    name: "Launch bonus",
+    offer: :percent(10),
+  })
+
+  billed = bill(prices, sample_visit())
+  expect billed.departure.passengers.rebates.map(line => line.amount) == [-592.04, -236.82]
+  expect billed.total == 2012.52
 }
 
 test "only the airline's flights on that route earn it" {

@@ -13,7 +13,7 @@ pub data Tariff {
   departure: FlightRates,
   transfer_bag: Price,  // for the whole transfer, and billed to the departure
   parking: ParkingRates,
-  new_routes: List<RouteRebate> = [],
+  new_routes: RouteRebates = [],
 }
 
 pub Tariff is Json
@@ -52,3 +52,53 @@ pub type ChargeKind = runway | passengers | bags
 
 pub type Offer = percent(RebatePercent) | per_passenger(Price) | per_flight(Price)
 pub type RebatePercent = Percent where 0 <= it <= 100, "must be 0 to 100"
+
+// A rebate that was listed twice would be granted twice.
+pub type RouteRebates = List<RouteRebate>
+  where not has_overlap(it),
+    "two rebates overlap: they have the same name, airline, airport and applies_to, and share a day"
+
+spec fn overlap(a: RouteRebate, b: RouteRebate) -> Bool {
+  a.name == b.name
+    and a.airline == b.airline
+    and a.airport == b.airport
+    and a.applies_to == b.applies_to
+    and a.first_day <= b.last_day
+    and b.first_day <= a.last_day
+}
+
+// Goes through the calendar once, since comparing every pair would be slow for a long tariff.
+fn has_overlap(rebates: [RouteRebate]) -> Bool {
+  claim result == any later in 0..rebates.size {
+    any earlier in 0..later { overlap(rebates[earlier], rebates[later]) }
+  }
+
+  by_start = rebates.sorted_by(rebate => rebate.first_day)
+  proof permutation_all_pairs(rebates, by_start, (a, b) => not overlap(a, b))
+
+  var last_days = Map<RebateKey, time.Date>()
+  for at, rebate in by_start {
+    invariant every earlier in 0..at {
+      last_days.get(by_start[earlier].key()) is some(last_day)
+        and by_start[earlier].last_day <= last_day
+    }
+
+    invariant every key, last_day in last_days {
+      by_start[..at].any(earlier => earlier.key() == key and earlier.last_day == last_day)
+    }
+
+    invariant every later in 0..at {
+      every earlier in 0..later { not overlap(by_start[earlier], by_start[later]) }
+    }
+
+    key = rebate.key()
+    if last_days.get(key) is some(last_day) and rebate.first_day <= last_day { return true }
+    last_days[key] = rebate.last_day
+  }
+
+  false
+}
+
+type RebateKey = (Text, Text, Text, ChargeKind)
+
+fn RouteRebate.key(self) -> RebateKey { (@name, @airline, @airport, @applies_to) }

@@ -1,5 +1,5 @@
 #!/usr/bin/env python3
-"""Bills a visit far larger than any real one with the built program, $PROGRAM."""
+"""Bills a visit under a tariff, both far larger than any real one, with the built program, $PROGRAM."""
 import json
 import os
 import subprocess
@@ -7,7 +7,7 @@ from datetime import datetime, timedelta
 from decimal import Decimal
 from pathlib import Path
 
-BAGS, SCANS_PER_BAG, STANDS = 200_000, 5, 5000
+BAGS, SCANS_PER_BAG, STANDS, REBATES = 200_000, 5, 5000, 200_000
 
 examples = Path(__file__).parent.parent / "examples"
 visit = json.loads((examples / "visit.json").read_text())
@@ -31,8 +31,15 @@ visit["stands"] = [
 visit["departure"]["runway_time"] = after(STANDS * 60)
 Path("visit.json").write_text(json.dumps(visit))
 
-command = [os.environ["PROGRAM"], "--json", examples / "tariff.json", "visit.json"]
+# One rebate is listed again for each day, latest first, so the departure earns it once.
+tariff = json.loads((examples / "tariff.json").read_text())
+days = [str(landing.date() + timedelta(days=n)) for n in reversed(range(REBATES))]
+tariff["new_routes"] = [tariff["new_routes"][1] | {"first_day": day, "last_day": day} for day in days]
+Path("tariff.json").write_text(json.dumps(tariff))
+
+command = [os.environ["PROGRAM"], "--json", "tariff.json", "visit.json"]
 invoice = json.loads(subprocess.check_output(command, timeout=60), parse_float=Decimal)
 
 assert invoice["departure"]["bags"]["total"] == BAGS * Decimal("3.20")
 assert invoice["parking"]["total"] == (STANDS - 6) * 74 * Decimal("0.35")
+assert len(invoice["departure"]["passengers"]["rebates"]) == 1

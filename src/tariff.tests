@@ -1,0 +1,15 @@
+import ./samples { sample_tariff }
+
+test "rebates overlap only if their name, airline, airport and kind are exactly the same" {
+  route = sample_tariff().new_routes[1]
+  other = each(
+    RouteRebate { ..route, name: "new route TLL" },
+    RouteRebate { ..route, name: "New route TLL " },
+    RouteRebate { ..route, airline: "BT" },
+    RouteRebate { ..route, airport: "RIX" },
+    RouteRebate { ..route, applies_to: :bags },
+  )
+
+  expect RouteRebates.of([route, other]) is not none
+  expect RouteRebates.of([route, other, route]) is none
+}
