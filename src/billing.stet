@@ -28,6 +28,12 @@ spec fn has_its_rebates(
     and rebates.are_deducted(earned, flight.passengers, :bags, billed.bags)
 }
 
+spec fn has_no_rebate_twice(billed: FlightBill) -> Bool {
+  rebates.have_distinct_names(billed.runway)
+    and rebates.have_distinct_names(billed.passengers)
+    and rebates.have_distinct_names(billed.bags)
+}
+
 spec fn names(billed: FlightBill, flight: Flight) -> Bool {
   billed.number == flight.number
     and billed.airport == flight.airport
@@ -133,6 +139,11 @@ pub fn bill(prices: Tariff, records: Visit) -> Invoice uses nothing {
       and result.parking.rebates.is_empty()
   }
 
+  // No flight gets two rebates of one name on the same kind of charge.
+  claim if succeeds {
+    has_no_rebate_twice(result.arrival) and has_no_rebate_twice(result.departure)
+  }
+
   // The heading and each basis show the records' facts and the tariff's rates.
   claim if succeeds {
     heading = result.heading
@@ -221,6 +232,8 @@ fn Terms.bill_flight(
   claim if succeeds {
     has_its_rebates(result, flight, dutch_time.date(flight.runway_time), @airline, @new_routes)
   }
+
+  claim if succeeds and tariff.are_apart(@new_routes) { has_no_rebate_twice(result) }
 
   claim if succeeds and @new_routes.all(rebate => rebate.airline != @airline) {
     is_paid_in_full(result)

@@ -40,6 +40,28 @@ pub spec fn are_deducted(
     }
 }
 
+// True if no two of these have both the same name and the same kind.
+spec fn are_distinct(earned: [RouteRebate]) -> Bool {
+  every later in 0..earned.size {
+    every earlier in 0..later {
+      earned[earlier].name != earned[later].name
+        or earned[earlier].applies_to != earned[later].applies_to
+    }
+  }
+}
+
+// True if no two of the section's rebates have the same name.
+pub spec fn have_distinct_names(section: Section) -> Bool {
+  opaque
+  every later in 0..section.rebates.size {
+    every earlier in 0..later {
+      section.rebates[earlier].basis is :rebate(first)
+        and section.rebates[later].basis is :rebate(second)
+        and first.name != second.name
+    }
+  }
+}
+
 pub type Earned { rebates: List<RouteRebate>, passengers: PassengerCounts }
 
 pub spec fn Earned.is_empty(self) -> Bool { @rebates.is_empty() }
@@ -48,6 +70,7 @@ pub spec fn Earned.is_empty(self) -> Bool { @rebates.is_empty() }
 pub fn earned_by(flight: Flight, airline: AirlineCode, offered: [RouteRebate]) -> Earned {
   claim result.rebates == due(offered, airline, flight.airport, dutch_time.date(flight.runway_time))
   claim result.passengers == flight.passengers
+  claim if tariff.are_apart(offered) { are_distinct(result.rebates) }
 
   day = dutch_time.date(flight.runway_time)
   rebates = offered.filter(rebate => {
@@ -64,6 +87,7 @@ pub fn Earned.deduct(self, kind: ChargeKind, take section: Section) -> Section {
 
   claim result.charges == (old section).charges and result.charged == (old section).charged
   claim are_deducted(@rebates, @passengers, kind, result)
+  claim if are_distinct(@rebates) { have_distinct_names(result) }
   claim if @is_empty() { result.total == result.charged }
 
   for at, rebate in @rebates {

@@ -67,11 +67,15 @@ spec fn overlap(a: RouteRebate, b: RouteRebate) -> Bool {
     and b.first_day <= a.last_day
 }
 
+pub spec fn are_apart(rebates: [RouteRebate]) -> Bool {
+  every later in 0..rebates.size {
+    every earlier in 0..later { not overlap(rebates[earlier], rebates[later]) }
+  }
+}
+
 // Goes through the calendar once, since comparing every pair would be slow for a long tariff.
 fn has_overlap(rebates: [RouteRebate]) -> Bool {
-  claim result == any later in 0..rebates.size {
-    any earlier in 0..later { overlap(rebates[earlier], rebates[later]) }
-  }
+  claim result == not are_apart(rebates)
 
   by_start = rebates.sorted_by(rebate => rebate.first_day)
   proof permutation_all_pairs(rebates, by_start, (a, b) => not overlap(a, b))
@@ -87,9 +91,7 @@ fn has_overlap(rebates: [RouteRebate]) -> Bool {
       by_start[..at].any(earlier => earlier.key() == key and earlier.last_day == last_day)
     }
 
-    invariant every later in 0..at {
-      every earlier in 0..later { not overlap(by_start[earlier], by_start[later]) }
-    }
+    invariant are_apart(by_start[..at])
 
     key = rebate.key()
     if last_days.get(key) is some(last_day) and rebate.first_day <= last_day { return true }
