@@ -16,15 +16,11 @@ None.
 ## Other rules
 - The tariff has no dates of its own. The caller chooses the one that's in force, and it prices the whole visit.
 - An airport goes by its IATA code of three capital letters, an airline by its code of two capitals or a capital and a digit, and a bag by its tag's ten digits. Other spellings are refused.
-- A time needs its UTC offset, and has to be in the years 0 to 9999. The printed invoice shows Dutch time, and the JSON one UTC, both with any fraction of a second down to a microsecond.
+- A time needs its UTC offset, and has to be in the years 0 to 9999. The printed invoice shows Dutch time, and the JSON one UTC, both with any fraction of a second down to a microsecond. Finer digits are dropped as a time is read, so they don't count toward a taxi or parking.
 - Dutch time follows the summer-time rule that has held since 1996, whatever the year.
 - The minutes parked are rounded up.
-- Noise figures come as all three points or not at all, each level and limit from 50 through 130 EPNdB.
-- A maximum take-off weight is at least 600 kg.
-- The longest taxi is the tariff's `max_taxi_minutes`, or 90. Exactly that long is allowed. Time between stays has no limit.
+- Noise figures come as all three points or not at all.
 - A taxi that's too long is reported only if there's no other contradiction, and the taxi in if both are. The message gives its minutes, rounded up, and the limit, and says that a stay may be missing.
-- A tariff is refused if two rebates have exactly the same name, airline, airport and kind of charge, and share a day. Rebates with different names combine.
-- The invoice shows when each flight landed or took off.
 - A stay that's listed twice overlaps itself, and is refused.
 - Rebates are taken in the tariff's order. A percentage is of the charges before any rebate, and `per_passenger` counts local and transferring passengers alike.
 - Passenger, bag and parking lines are shown even when they come to nothing, and so is an earned rebate with nothing left to apply to.

@@ -8,7 +8,7 @@ A library that bills an airline for one visit to a Dutch airport, and a small co
     tmp/main examples/tariff.json examples/visit.json
     tmp/main --json examples/tariff.json examples/visit.json
 
-They print [examples/invoice.txt](examples/invoice.txt) and [examples/invoice.json](examples/invoice.json). The example [tariff](examples/tariff.json), whose prices are made up, and [visit](examples/visit.json) show every field. You may leave out `minimum_tonnes`, `minimum_charge`, `new_routes` and the aircraft's `noise`. An unknown field is refused.
+They print [examples/invoice.txt](examples/invoice.txt) and [examples/invoice.json](examples/invoice.json). The example [tariff](examples/tariff.json), whose prices are made up, and [visit](examples/visit.json) show every field but `max_taxi_minutes`, which goes in `parking`. You may leave out that one, `minimum_tonnes`, `minimum_charge`, `new_routes` and the aircraft's `noise`. An unknown field is refused.
 
 The command exits with 1 if it refuses the tariff or the records, 2 for a wrong command line or a file that it can't read, and 3 if the invoice couldn't be written.
 
@@ -27,7 +27,7 @@ pub fn invoice_for(tariff_json: Str, visit_json: Str) -> Text {
 }
 ```
 
-A `Tariff` and a `Visit` are plain records, which you can also build in code. `bill` returns an `Invoice` (src/invoice.stet), or fails with a `Contradiction` or `TooLarge`.
+A `Tariff` and a `Visit` are plain records, which you can also build in code. `bill` returns an `Invoice` (src/invoice.stet), or fails with a `Contradiction` or `TooLarge`. Each of its flights has a `runway_time`, when it landed or took off. That's none only in an invoice that's read from older JSON without it.
 
 ## How a visit is priced
 
@@ -41,36 +41,50 @@ The arrival and the departure each have their own rates. The visit's airline pay
 | Passengers | The gate's local and transfer counts, each at its own rate. |
 | Bags | Each tag counts once. A bag transfers if any scan says so, or if it's on both flights. The flight that takes it away pays `transfer_bag`, and the one that brought it pays nothing. Any other bag pays its flight's `local_bag`. |
 | Parking | From the first on-blocks to the last off-blocks, towing included. After `free_minutes`, each started period costs `per_tonne` for the same tonnes as the weight charge. |
-| Rebates | For one airline's flights to or from one airport, from `first_day` through `last_day` in Dutch time. Each offers a `percent`, or an amount `per_passenger` or `per_flight`, off that flight's `runway` (weight, noise and minimum), `passengers` or `bags` charges. What those charges can't cover is lost. |
+| Rebates | For one airline's flights to or from one airport, from `first_day` through `last_day` in Dutch time. Each offers a `percent`, or an amount `per_passenger` or `per_flight`, off that flight's `runway` (weight, noise and minimum), `passengers` or `bags` charges. Rebates with different names combine, and what those charges can't cover is lost. |
 
 Prices are in whole cents. A percentage is rounded on its own line to the nearest cent, with half a cent going away from zero.
 
 One visit's records can't show what another visit billed, so billing a transferring bag once relies on the baggage hall. It's billed twice if no inbound scan marks it as a transfer, if it's offloaded but left in that departure's scans, or if it's listed under two tags. One that only the inbound scans mark leaves at the local rate, and one that never flies on is billed to nobody.
+
+## Clerical slips that are refused
+
+| Slip | Limit |
+|-|-|
+| A missing first or last stay | At most `max_taxi_minutes` may pass from the landing to the earliest on-blocks, and from the latest off-blocks to the take-off. It's a whole number from 0, and 90 if it's left out. Time between stays has no limit, since it's billed as parking. |
+| A rebate listed twice | Two rebates with exactly the same `name`, `airline`, `airport` and `applies_to` can't share a day, whatever they offer and whether or not the visit earns them. |
+| A weight in tonnes | The maximum take-off weight is at least 600 kg. |
+| A misplaced decimal point | Each noise level and limit is from 50 through 130 EPNdB. |
+
+A slip within these limits still isn't noticed, such as a short first stay that's missing, a weight of 7,370 for 73,708, or a rebate that's listed again with its name spelled differently.
 
 ## What's proved, and what's tested
 
 Proved of every invoice that `bill` returns:
 - No bag is billed twice on it, however often it was scanned, and every departing bag is billed. An arriving bag that was scanned as a transfer and doesn't leave on this aircraft isn't billed at all.
 - Parking follows the rule above, so an aircraft that's towed pays the same as one that stood still for as long.
+- The parking clock starts within the longest taxi of the landing, and stops within it of the take-off.
 - The noise class is the default if there are no figures, and otherwise the quietest that they qualify for. Both runway charges follow the rules above for that class.
 - Each flight's local and transferring passengers are billed at that flight's rates.
 - Each flight gets just the rebates for its airline, airport and day, in the tariff's order, each on its own kind of charge and in full as far as that charge goes. Parking gets none. Which Dutch day a time falls on is only tested.
+- No flight gets two rebates of one name on the same kind of charge.
 - Rebates, alone or together, never exceed the charges that they apply to, and the total is never negative. An airline that no rebate names pays in full.
-- The heading and every basis hold the records' facts and the tariff's rates. That includes the noise margin, the minutes parked, the count of onward bags, and what earlier rebates have left for a rebate.
+- The heading and every basis hold the records' facts and the tariff's rates. That includes each flight's runway time, the noise margin, the minutes parked, the count of onward bags, and what earlier rebates have left for a rebate.
 - Each line's amount follows from the numbers in its basis, and each total is the sum of its lines.
 
 Also proved:
 - A bag that comes in on one aircraft and leaves on another is billed once over the two visits, provided that an inbound scan marks it as a transfer and that it isn't also scanned for the first aircraft's departure. Otherwise both visits bill it.
-- `bill` reports a contradiction exactly when the take-off isn't after the landing, there's no stand, or a stay runs backward, is listed twice, overlaps another or lies outside the visit. Which of these it names is only tested.
+- `bill` reports a contradiction exactly when the take-off isn't after the landing, there's no stand, a taxi is too long, or a stay runs backward, is listed twice, overlaps another or lies outside the visit. Which of these it names, and the minutes that it gives for a taxi, are only tested.
 - It bills every other visit, unless the charges before any discount or rebate come to more than 92 quadrillion euros.
 - It can't crash, as long as its built-in rule for Dutch time can be read, which is tested.
+- The check for a rebate that's listed twice refuses exactly the lists that break the limit above.
 
-The proofs take the records as they're given. A bag with two tags is two bags, and a stay that's left out or a figure that's wrong but in range isn't noticed.
+The proofs take the records as they're given. A bag with two tags is two bags, and a missing stay or a wrong figure isn't noticed if it's within the limits.
 
 They start at a `Tariff` and a `Visit`, and stop at an `Invoice`. The rest is only tested:
 - **Printing.** On generated visits, each printed amount is worked out again from the basis beside it, each printed fact is compared with a separate model, and the JSON is read back. The example's two invoices are compared whole.
 - **Dutch time,** against the calendar: each change of the clocks from 1996 to 2100, and midnight on generated days.
-- **Reading and the command,** by examples, and on a visit with a million scans.
+- **Reading and the command,** by examples, and on a visit with a million scans under a tariff with 200,000 rebates.
 - **Using the library from another project,** by examples.
 
-The range of each value, the spelling of codes and tags, and the order of the noise classes are checked at run time, as they're read from JSON. Code that builds a record with a value out of range panics there. The spelling rules are tested with each Latin-1 character in each position.
+The range of each value, the spelling of codes and tags, the order of the noise classes and that no rebates overlap are checked at run time, as they're read from JSON. Code that builds a record that breaks one of these panics there. To avoid that for rebates, gather them in a plain list and call `RouteRebates.of`, which returns none if two overlap. The spelling rules are tested with each Latin-1 character in each position.

@@ -15,7 +15,8 @@ import json
 import time
 import airport/turnaround {
   Aircraft, Contradiction, Flight, FlightRates, Invoice, NoiseClass, NoiseFigures, NoisePoint,
-  NoiseTariff, ParkingRates, PassengerCounts, RouteRebate, Scan, Stay, Tariff, TooLarge, Visit,
+  NoiseTariff, ParkingRates, PassengerCounts, RouteRebate, RouteRebates, Scan, Stay, Tariff,
+  TooLarge, Visit,
 }
 
 const tariff_json: Str = embed "tariff.json"
@@ -97,6 +98,12 @@ test "records can be built in code, and the amounts and their bases read" {
   expect runway.charges[0].basis is :weight(weight) and weight.tonnes == 10
   expect runway.rebates[0].basis is :rebate(rebate) and rebate.limit == 20
   expect billed.parking.charges[0].basis is :parking(parking) and parking.periods == 1
+}
+
+test "rebates can be checked for an overlap before they go in a tariff" {
+  route = small_tariff().new_routes[0]
+  expect RouteRebates.of([route]) is not none
+  expect RouteRebates.of([route, route]) is none
 }
 
 test "the two kinds of refusal can be told apart" {
