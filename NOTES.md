@@ -12,6 +12,11 @@ None.
 6. Times that contradict each other are refused, and never billed by a guess.
 7. On a visit that's billed, the parking clock starts within the longest taxi of the landing, and stops within it of the take-off.
 8. No flight gets two rebates of one name on the same kind of charge.
+9. In a run, no bag is billed twice, and every bag that leaves is billed exactly once.
+10. Each visit of a run is on just its own airline's statement, once, and all sums agree to the cent.
+11. The order in which a run's visits are listed changes no statement.
+12. A visit that shares no tag with another in its run gets the invoice that it gets alone.
+13. A run is billed whole or not at all, and a refusal names every visit that's at fault.
 
 ## Other rules
 - The tariff has no dates of its own. The caller chooses the one that's in force, and it prices the whole visit.
@@ -24,3 +29,10 @@ None.
 - A stay that's listed twice overlaps itself, and is refused.
 - Rebates are taken in the tariff's order. A percentage is of the charges before any rebate, and `per_passenger` counts local and transferring passengers alike.
 - Passenger, bag and parking lines are shown even when they come to nothing, and so is an earned rebate with nothing left to apply to.
+- An arrival's "billed to the onward flight" counts its transferring bags that this visit's departure doesn't have, unmatched ones included. That goes by the bag and not the tag, so a bag counts there if the departure has its tag as a new bag.
+- "Billed to a later flight" is a flight's last bag line, and is left out when there are none. Its `type` in the JSON is `later_bags`.
+- A visit with several faults gets the first of these reasons: why it would be refused alone, a repeated reference, its aircraft being on another visit. The last two give the place of one such other visit.
+- A visit that would be refused alone is still compared with the others, by its reference and its runway times as they're given, even if they run backward.
+- Only the plain hyphen and the plain space are ignored in a registration. A statement shows it as it was written.
+- If no visit is at fault, but a sum, or an invoice with the run's bags, is too large to bill, the run is refused with exit 1 and one line that names no visit.
+- A tag is listed as unmatched once for each bag that's unmatched under it. A run with none says so.
