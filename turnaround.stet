@@ -81,6 +81,7 @@ pub type Noise = lines.Noise
 pub type Minimum = lines.Minimum
 pub type Items = lines.Items
 pub type OnwardBags = lines.OnwardBags
+pub type LaterBags = lines.LaterBags
 pub type Parking = lines.Parking
 pub type Rebate = lines.Rebate
 

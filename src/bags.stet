@@ -3,8 +3,8 @@
 // A transferring bag is scanned on two aircraft, which are billed apart. So that it's billed once,
 // only the flight that takes it away pays for it.
 import ./invoice { Section }
-import ./lines { Basis, Items, Line, OnwardBags }
-import ./money { Price }
+import ./lines { Basis, Items, LaterBags, Line, OnwardBags }
+import ./money { Count, Price }
 import ./visit { BagTag, Scan }
 
 pub data Bags {
@@ -103,34 +103,55 @@ fn transfer_tags(scans: [Scan]) -> Set<BagTag> {
   tags(scans.filter(scan => scan.routing == :transfer))
 }
 
-pub spec fn Bags.arrival_bases(self, local_price: Price) -> [Basis] {
-  [
-    :bags(Items { routing: :local, count: @arriving_local.size, price: local_price }),
-    :onward_bags(OnwardBags { count: @onward.size }),
-  ]
+// How many bags go on each of an invoice's bag lines.
+pub data BagCounts {
+  arriving_local: Count = 0,
+  onward: Count = 0,
+  arriving_later: Count = 0,  // billed to a later flight, which only a run can know
+  departing_local: Count = 0,
+  departing_transfer: Count = 0,
+  departing_later: Count = 0,
 }
 
-pub spec fn Bags.departure_bases(self, local_price: Price, transfer_price: Price) -> [Basis] {
-  [
-    :bags(Items { routing: :local, count: @departing_local.size, price: local_price }),
-    :bags(Items { routing: :transfer, count: @departing_transfer.size, price: transfer_price }),
-  ]
-}
-
-pub fn Bags.arrival_charges(self, local_price: Price) -> Section {
-  claim succeeds == money.fits(@arriving_local.size * local_price.units)
-  claim if succeeds { result.bases() == @arrival_bases(local_price) }
-  claim if succeeds {
-    result.charged.units == @arriving_local.size * local_price.units
+pub fn Bags.counts(self) -> BagCounts {
+  BagCounts {
+    arriving_local: @arriving_local.size,
+    onward: @onward.size,
+    departing_local: @departing_local.size,
+    departing_transfer: @departing_transfer.size,
   }
-
-  local = Items { routing: :local, count: @arriving_local.size, price: local_price }
-  Section([Line(:bags(local)), Line(:onward_bags(OnwardBags { count: @onward.size }))])
 }
 
-pub fn Bags.departure_charges(self, local_price: Price, transfer_price: Price) -> Section {
-  spec owed =
-    @departing_local.size * local_price.units + @departing_transfer.size * transfer_price.units
+spec fn later_bases(count: Count) -> [Basis] {
+  if count == 0 { [] } else { [:later_bags(LaterBags { count })] }
+}
+
+pub spec fn BagCounts.arrival_bases(self, local_price: Price) -> [Basis] {
+  [
+    Basis.bags(Items { routing: :local, count: @arriving_local, price: local_price }),
+    Basis.onward_bags(OnwardBags { count: @onward }),
+  ] + later_bases(@arriving_later)
+}
+
+pub spec fn BagCounts.departure_bases(self, local_price: Price, transfer_price: Price) -> [Basis] {
+  [
+    Basis.bags(Items { routing: :local, count: @departing_local, price: local_price }),
+    Basis.bags(Items { routing: :transfer, count: @departing_transfer, price: transfer_price }),
+  ] + later_bases(@departing_later)
+}
+
+pub fn BagCounts.arrival_charges(self, local_price: Price) -> Section {
+  claim succeeds == money.fits(@arriving_local * local_price.units)
+  claim if succeeds { result.bases() == @arrival_bases(local_price) }
+  claim if succeeds { result.charged.units == @arriving_local * local_price.units }
+
+  local = Items { routing: :local, count: @arriving_local, price: local_price }
+  onward = OnwardBags { count: @onward }
+  Section([Line(:bags(local)), Line(:onward_bags(onward))] + later_lines(@arriving_later))
+}
+
+pub fn BagCounts.departure_charges(self, local_price: Price, transfer_price: Price) -> Section {
+  spec owed = @departing_local * local_price.units + @departing_transfer * transfer_price.units
 
   claim succeeds == money.fits(owed)
   claim if succeeds {
@@ -139,7 +160,11 @@ pub fn Bags.departure_charges(self, local_price: Price, transfer_price: Price) -
 
   claim if succeeds { result.charged.units == owed }
 
-  local = Items { routing: :local, count: @departing_local.size, price: local_price }
-  transfer = Items { routing: :transfer, count: @departing_transfer.size, price: transfer_price }
-  Section([Line(:bags(local)), Line(:bags(transfer))])
+  local = Items { routing: :local, count: @departing_local, price: local_price }
+  transfer = Items { routing: :transfer, count: @departing_transfer, price: transfer_price }
+  Section([Line(:bags(local)), Line(:bags(transfer))] + later_lines(@departing_later))
+}
+
+fn later_lines(count: Count) -> List<Line> {
+  if count == 0 { [] } else { [Line(:later_bags(LaterBags { count }))] }
 }

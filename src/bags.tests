@@ -34,8 +34,8 @@ test "a bag that leaves on the aircraft that brought it is one transfer" {
 
 test "a bag that changes aircraft is billed once over both visits" {
   scans = [scan(:transfer), scan(:transfer)]
-  brought = identify(scans, [])
-  taken = identify([], scans)
+  brought = identify(scans, []).counts()
+  taken = identify([], scans).counts()
   expect brought.arrival_charges(1).total + brought.departure_charges(1, 5).total == 0
   expect taken.arrival_charges(1).total + taken.departure_charges(1, 5).total == 5
 }

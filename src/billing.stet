@@ -1,6 +1,6 @@
 // Puts the charges for one visit together into its invoice.
 import time
-import ./bags
+import ./bags { BagCounts }
 import ./dutch_time
 import ./invoice { FlightBill, Heading, Invoice, Section }
 import ./lines { Tonnes }
@@ -57,6 +57,29 @@ spec fn gross_cents(flight: Flight, tonnes: Tonnes, class: NoiseClass, rates: Fl
 
 // Fails with a `visit.Contradiction` if the records disagree, or with `money.TooLarge`.
 pub fn bill(prices: Tariff, records: Visit) -> Invoice uses nothing {
+  // Bags are charged by the tag, and not by the scan.
+  spec tags = bags.identify(records.arrival.bag_scans, records.departure.bag_scans)
+  spec handled = BagCounts {
+    arriving_local: tags.arriving_local.size,
+    onward: tags.onward.size,
+    departing_local: tags.departing_local.size,
+    departing_transfer: tags.departing_transfer.size,
+  }
+
+  // These carry the claims of `bill_with_bags` over to this function.
+  claim succeeds == (bill_with_bags(prices, records, handled) succeeds)
+  claim if succeeds { result == bill_with_bags(prices, records, handled) }
+  claim (fails visit.Contradiction(_))
+    == not (visit.is_possible(records)
+      and visit.taxis_within(records, prices.parking.max_taxi_minutes))
+  claim never panics except [dutch_time.netherlands]
+
+  found = bags.identify(records.arrival.bag_scans, records.departure.bag_scans)
+  bill_with_bags(prices, records, found.counts())
+}
+
+// Bills for the bags in `handled`, and doesn't look at the visit's scans.
+pub fn bill_with_bags(prices: Tariff, records: Visit, handled: BagCounts) -> Invoice uses nothing {
   claim (fails visit.Contradiction(_))
     == not (visit.is_possible(records)
       and visit.taxis_within(records, prices.parking.max_taxi_minutes))
@@ -67,12 +90,11 @@ pub fn bill(prices: Tariff, records: Visit) -> Invoice uses nothing {
   claim every from: Moment, until: Moment {
     weight = runway.billed_tonnes(records.aircraft.max_takeoff_kg, prices.minimum_tonnes)
     class = noise.rate(prices.noise, records.aircraft.noise).class
-    tags = bags.identify(records.arrival.bag_scans, records.departure.bag_scans)
     gross = gross_cents(records.arrival, weight, class, prices.arrival)
       + gross_cents(records.departure, weight, class, prices.departure)
-      + tags.arriving_local.size * prices.arrival.local_bag.units
-      + tags.departing_local.size * prices.departure.local_bag.units
-      + tags.departing_transfer.size * prices.transfer_bag.units
+      + handled.arriving_local * prices.arrival.local_bag.units
+      + handled.departing_local * prices.departure.local_bag.units
+      + handled.departing_transfer * prices.transfer_bag.units
       + parking.periods_owed(until - from, prices.parking) * weight * prices.parking.per_tonne.units
     if visit.is_possible(records)
         and visit.taxis_within(records, prices.parking.max_taxi_minutes)
@@ -100,13 +122,12 @@ pub fn bill(prices: Tariff, records: Visit) -> Invoice uses nothing {
       )
   }
 
-  // Bags are charged by the tag, and not by the scan.
+  // Each flight pays for just its own local and transfer bags.
   claim if succeeds {
-    tags = bags.identify(records.arrival.bag_scans, records.departure.bag_scans)
-    result.arrival.bags.charged.units == tags.arriving_local.size * prices.arrival.local_bag.units
+    result.arrival.bags.charged.units == handled.arriving_local * prices.arrival.local_bag.units
       and result.departure.bags.charged.units
-        == tags.departing_local.size * prices.departure.local_bag.units
-          + tags.departing_transfer.size * prices.transfer_bag.units
+        == handled.departing_local * prices.departure.local_bag.units
+          + handled.departing_transfer * prices.transfer_bag.units
   }
 
   // Parking depends on when it began and ended, and not on the stands in between.
@@ -166,10 +187,9 @@ pub fn bill(prices: Tariff, records: Visit) -> Invoice uses nothing {
   }
 
   claim if succeeds {
-    tags = bags.identify(records.arrival.bag_scans, records.departure.bag_scans)
-    result.arrival.bags.bases() == tags.arrival_bases(prices.arrival.local_bag)
+    result.arrival.bags.bases() == handled.arrival_bases(prices.arrival.local_bag)
       and result.departure.bags.bases()
-        == tags.departure_bases(prices.departure.local_bag, prices.transfer_bag)
+        == handled.departure_bases(prices.departure.local_bag, prices.transfer_bag)
   }
 
   // No money goes to an airline that the tariff offers nothing.
@@ -183,7 +203,6 @@ pub fn bill(prices: Tariff, records: Visit) -> Invoice uses nothing {
   aircraft = records.aircraft
   rating = noise.rate(prices.noise, aircraft.noise)
   tonnes = runway.billed_tonnes(aircraft.max_takeoff_kg, prices.minimum_tonnes)
-  handled = bags.identify(records.arrival.bag_scans, records.departure.bag_scans)
   arrival_bags = handled.arrival_charges(prices.arrival.local_bag)
   departure_bags = handled.departure_charges(prices.departure.local_bag, prices.transfer_bag)
 

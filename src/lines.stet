@@ -12,6 +12,7 @@ pub type Basis =
   | passengers(Items)
   | bags(Items)
   | onward_bags(OnwardBags)  // listed so that every bag is accounted for, but not billed
+  | later_bags(LaterBags)    // likewise, for a flight's other bags that a later flight pays for
   | parking(Parking)
   | rebate(Rebate)
 
@@ -27,6 +28,7 @@ pub data Noise { class: Name, percent: Percent, weight_charge: Price }
 pub data Minimum { minimum: Price, charged: Price }
 pub data Items { routing: Routing, count: Count, price: Price }
 pub data OnwardBags { count: Count }
+pub data LaterBags { count: Count }
 
 pub data Parking {
   from: Moment,
@@ -62,7 +64,7 @@ pub spec fn cents_for(basis: Basis) -> Int {
     :noise(noise) => money.cents_in_share(noise.weight_charge.units, noise.percent)
     :minimum(top_up) => top_up.minimum.units - top_up.charged.units
     :passengers(items) | :bags(items) => items.count * items.price.units
-    :onward_bags(_) => 0
+    :onward_bags(_) | :later_bags(_) => 0
     :parking(parking) => parking.periods * parking.tonnes * parking.per_tonne.units
     :rebate(rebate) =>
       -min(cents_offered(rebate.offer, rebate.passengers, rebate.charged), rebate.limit.units)
@@ -83,7 +85,7 @@ internal fn Line.new(take basis: Basis) -> Line {
     :noise(noise) => money.share(noise.weight_charge, noise.percent)
     :minimum(top_up) => top_up.minimum - top_up.charged
     :passengers(items) | :bags(items) => money.times(items.price, items.count)
-    :onward_bags(_) => 0
+    :onward_bags(_) | :later_bags(_) => 0
     :parking(parking) =>
       money.times(money.times(parking.per_tonne, parking.periods), parking.tonnes)
     :rebate(rebate) => -rebate.granted()

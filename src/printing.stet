@@ -69,7 +69,7 @@ fn label(basis: Basis) -> Text {
     :noise(_) => "Noise"
     :minimum(_) => "Minimum"
     :passengers(_) => "Passengers"
-    :bags(_) | :onward_bags(_) => "Bags"
+    :bags(_) | :onward_bags(_) | :later_bags(_) => "Bags"
     :parking(_) => "Parking"
     :rebate(_) => "Rebate"
   }
@@ -88,6 +88,7 @@ fn explain(basis: Basis) -> Text {
     :minimum(top_up) => "raises {euros(top_up.charged)} to {euros(top_up.minimum)}"
     :passengers(items) | :bags(items) => "{items.count} {items.routing.name} x {euros(items.price)}"
     :onward_bags(onward) => "{onward.count} transfer, billed to the onward flight"
+    :later_bags(later) => "{later.count} billed to a later flight"
     :parking(parking) => {
       periods = "{parking.periods.with_noun("period", "periods")} of {parking.period_minutes} min"
       "{periods} x {parking.tonnes} t x {euros(parking.per_tonne)}"

@@ -1,4 +1,5 @@
 // Checks a printed invoice as an airline would, from the page alone.
+import ./bags { BagCounts }
 import ./billing { bill }
 import ./invoice { Invoice }
 import ./model { World }
@@ -27,6 +28,7 @@ fn work_out(label: Str, basis: Str) -> Int {
     ("Minimum", [charged, minimum]) => minimum - charged
     ("Passengers" | "Bags", [count, price]) => count / 100 * price
     ("Bags", [_]) if basis.ends_with("billed to the onward flight") => 0
+    ("Bags", [_]) if basis.ends_with("billed to a later flight") => 0
     ("Parking", [periods, _, tonnes, price]) => periods / 100 * (tonnes / 100) * price
     ("Rebate", [percent, charged, limit]) if basis.contains("% of") =>
       -min(percent_of(charged, percent), limit)
@@ -108,4 +110,13 @@ test "a runway time is printed by the Dutch clock, and is in UTC in the JSON" {
   billed = bill(sample_tariff(), records)
   expect to_text(billed).contains(" landed 2027-01-06 07:05:00.250 CET\n")
   expect to_json(billed).contains(`"runway_time": "2027-01-06T06:05:00.250Z"`)
+}
+
+test "bags that a later flight pays for get a line of 0.00, if there are any" {
+  handled = each(BagCounts { arriving_later: 2 }, BagCounts { departing_later: 2 })
+  billed = billing.bill_with_bags(sample_tariff(), sample_visit(), handled)
+  printed = to_text(billed)
+  expect printed.count("later flight") == 1 and printed.contains(" 2 billed to a later flight ")
+  expect audit(printed) == 223_934
+  expect json.decode_strict<Invoice>(to_json(billed)) == billed
 }
