@@ -91,13 +91,13 @@ pub proof fn changing_aircraft_is_billed_once(
   claim (times_billed(tag, first) + times_billed(tag, second) == 1) == is_marked(tag, first_inbound)
 }
 
-fn tags(scans: [Scan]) -> Set<BagTag> {
+pub fn tags(scans: [Scan]) -> Set<BagTag> {
   claim every tag: BagTag { result.has(tag) == is_scanned(tag, scans) }
 
   Set.of(scans.map(scan => scan.tag))
 }
 
-fn transfer_tags(scans: [Scan]) -> Set<BagTag> {
+pub fn transfer_tags(scans: [Scan]) -> Set<BagTag> {
   claim every tag: BagTag { result.has(tag) == is_marked(tag, scans) }
 
   tags(scans.filter(scan => scan.routing == :transfer))

@@ -2,7 +2,7 @@
 import json
 import time
 import ./tariff { Tariff }
-import ./visit { Visit }
+import ./visit { Scan, Visit }
 
 pub const tariff_json: Str = embed "../examples/tariff.json"
 pub const visit_json: Str = embed "../examples/visit.json"
@@ -13,3 +13,20 @@ pub fn sample_tariff() -> Tariff { json.decode_strict<Tariff>(tariff_json) }
 pub fn sample_visit() -> Visit { json.decode_strict<Visit>(visit_json) }
 
 pub fn moment(text: Str) -> Moment { time.parse(text) else panic("that's a time") }
+
+// A copy of the sample for another airline and aircraft, with every time moved and only these
+// scans.
+pub fn second_visit(later: Duration = 2h, inbound: [Scan] = [], outbound: [Scan] = []) -> Visit {
+  var records = Visit { ..sample_visit(), reference: "2027-000413", airline: "HV" }
+  records.aircraft.registration = "PH-HXA"
+  records.arrival.bag_scans = inbound
+  records.departure.bag_scans = outbound
+  records.arrival.runway_time += later
+  records.departure.runway_time += later
+  for edit stay in records.stands {
+    stay.on_blocks += later
+    stay.off_blocks += later
+  }
+
+  records
+}
