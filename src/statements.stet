@@ -1,0 +1,138 @@
+// An airline's statement, whose type keeps every sum equal to the invoices that it covers.
+import json { Json }
+import time
+import ./dutch_time
+import ./invoice { FlightBill, Invoice, Section }
+import ./money { Euro }
+import ./visit { AirlineCode, Name }
+
+spec fn rebate_cents(flight: FlightBill) -> Int {
+  invoice.cents_in(flight.runway.rebates)
+    + invoice.cents_in(flight.passengers.rebates)
+    + invoice.cents_in(flight.bags.rebates)
+}
+
+pub type Statement {
+  pub readonly airline: AirlineCode,
+  // These four are before rebates.
+  pub readonly runway: Euro,
+  pub readonly passengers: Euro,
+  pub readonly bags: Euro,
+  pub readonly parking: Euro,
+  pub readonly rebates: Euro,
+  pub readonly total: Euro,
+  pub readonly invoices: List<Invoice>,  // by take-off, and then by reference
+}
+  claim every billed in @invoices {
+    billed.heading.airline == @airline and billed.departure.runway_time is not none
+  }
+  claim @runway.units == @invoices.sum(billed => {
+    billed.arrival.runway.charged.units + billed.departure.runway.charged.units
+  })
+  claim @passengers.units == @invoices.sum(billed => {
+    billed.arrival.passengers.charged.units + billed.departure.passengers.charged.units
+  })
+  claim @bags.units == @invoices.sum(billed => {
+    billed.arrival.bags.charged.units + billed.departure.bags.charged.units
+  })
+  claim @parking.units == @invoices.sum(billed => billed.parking.charged.units)
+  claim @rebates.units == @invoices.sum(billed => {
+    rebate_cents(billed.arrival)
+      + rebate_cents(billed.departure)
+      + invoice.cents_in(billed.parking.rebates)
+  })
+  claim @total.units == @invoices.sum(billed => billed.total.units)
+  claim @total.units
+    == @runway.units + @passengers.units + @bags.units + @parking.units + @rebates.units
+  claim @rebates <= 0 and @total >= 0
+
+pub Statement is Json
+
+// One for each airline, in order of its code. Fails with `money.TooLarge` if a sum doesn't fit.
+internal fn by_airline(take invoices: List<Invoice>) -> List<Statement> {
+  require every billed in invoices { billed.departure.runway_time is not none }
+
+  invoices.sort_by(
+    billed => (billed.heading.airline[..], takeoff(billed), billed.heading.reference[..])
+  )
+
+  var statements = List<Statement>()
+  for billed in take invoices {
+    if statements.last()?.airline != billed.heading.airline {
+      statements.push(Statement(billed.heading.airline))
+    }
+
+    statements[statements.size - 1].add(billed)
+  }
+
+  statements
+}
+
+fn takeoff(billed: Invoice) -> Moment {
+  proved require billed.departure.runway_time is not none
+
+  billed.departure.runway_time else never
+}
+
+fn Statement.new(airline: AirlineCode) -> Statement {
+  Statement {
+    airline,
+    runway: 0,
+    passengers: 0,
+    bags: 0,
+    parking: 0,
+    rebates: 0,
+    total: 0,
+    invoices: [],
+  }
+}
+
+fn Statement.add(edit self, take billed: Invoice) {
+  proved require billed.heading.airline == @airline, billed.departure.runway_time is not none
+
+  Invoice { arrival, departure, .. } = billed
+  runway = plus_both(@runway, arrival.runway.charged, departure.runway.charged)
+  passengers = plus_both(@passengers, arrival.passengers.charged, departure.passengers.charged)
+  bags = plus_both(@bags, arrival.bags.charged, departure.bags.charged)
+  parking = money.add(@parking, billed.parking.charged)
+  rebates = money.add(
+    plus_both(@rebates, rebates_on(arrival), rebates_on(departure)),
+    rebated(billed.parking),
+  )
+  total = money.add(@total, billed.total)
+
+  @runway = runway
+  @passengers = passengers
+  @bags = bags
+  @parking = parking
+  @rebates = rebates
+  @total = total
+  @invoices.push(billed)
+}
+
+fn plus_both(sum: Euro, first: Euro, second: Euro) -> Euro {
+  money.add(money.add(sum, first), second)
+}
+
+fn rebated(section: Section) -> Euro { section.total - section.charged }
+
+fn rebates_on(flight: FlightBill) -> Euro {
+  plus_both(rebated(flight.runway), rebated(flight.passengers), rebated(flight.bags))
+}
+
+pub data StatementRow {
+  reference: Name,
+  registration: Name,
+  takeoff_day: time.Date,  // by the Dutch clock
+  total: Euro,
+}
+
+// One for each invoice, in the same order.
+pub fn Statement.rows(self) -> List<StatementRow> {
+  @invoices.map(billed => StatementRow {
+    reference: billed.heading.reference,
+    registration: billed.heading.registration,
+    takeoff_day: dutch_time.date(takeoff(billed)),
+    total: billed.total,
+  })
+}
