@@ -1,15 +1,19 @@
-// Bills an airline for one visit to a Dutch airport. This module is all that other projects see.
+// Bills airlines for their visits to a Dutch airport. This module is all that other projects see.
 
 pub module
 
 import ./src/billing
 import ./src/dutch_time
+import ./src/faults
 import ./src/invoice
 import ./src/lines
 import ./src/money
 import ./src/noise
 import ./src/printing
+import ./src/runs
+import ./src/statements
 import ./src/tariff
+import ./src/tracing
 import ./src/visit
 
 // Reads no files and no clock, so the same records and tariff always give the same invoice.
@@ -30,6 +34,11 @@ pub fn to_text(billed: Invoice) -> Text { printing.to_text(billed) }
 
 // The invoice for other programs, with times in UTC.
 pub fn to_json(billed: Invoice) -> Text { printing.to_json(billed) }
+
+// Bills the visits together, in whatever order they're listed, with a statement for each airline.
+pub fn bill_run(prices: Tariff, visits: [Visit]) -> Run fails Refused | TooLarge uses nothing {
+  runs.bill(prices, visits)
+}
 
 // The airport's prices.
 pub type Tariff = tariff.Tariff
@@ -85,6 +94,12 @@ pub type LaterBags = lines.LaterBags
 pub type Parking = lines.Parking
 pub type Rebate = lines.Rebate
 
+// A billing run.
+pub type Run = runs.Run
+pub type Statement = statements.Statement
+pub type StatementRow = statements.StatementRow
+pub type UnmatchedBag = tracing.UnmatchedBag
+
 // Amounts.
 pub type Euro = money.Euro
 pub type Price = money.Price
@@ -94,3 +109,9 @@ pub type Count = money.Count
 // Why a visit wasn't billed.
 pub type Contradiction = visit.Contradiction
 pub type TooLarge = money.TooLarge
+
+// Why a run wasn't billed.
+pub type Refused = runs.Refused
+pub type Fault = faults.Fault
+pub type Place = faults.Place
+pub type Reason = faults.Reason

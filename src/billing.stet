@@ -55,6 +55,10 @@ spec fn gross_cents(flight: Flight, tonnes: Tonnes, class: NoiseClass, rates: Fl
     + passengers.cents_owed(flight.passengers, rates)
 }
 
+pub spec fn is_consistent(prices: Tariff, records: Visit) -> Bool {
+  visit.is_possible(records) and visit.taxis_within(records, prices.parking.max_taxi_minutes)
+}
+
 // Fails with a `visit.Contradiction` if the records disagree, or with `money.TooLarge`.
 pub fn bill(prices: Tariff, records: Visit) -> Invoice uses nothing {
   // Bags are charged by the tag, and not by the scan.
@@ -67,12 +71,16 @@ pub fn bill(prices: Tariff, records: Visit) -> Invoice uses nothing {
   }
 
   // These carry the claims of `bill_with_bags` over to this function.
-  claim succeeds == (bill_with_bags(prices, records, handled) succeeds)
+  claim succeeds
+    == (is_consistent(prices, records) and (bill_with_bags(prices, records, handled) succeeds))
   claim if succeeds { result == bill_with_bags(prices, records, handled) }
   claim (fails visit.Contradiction(_))
     == not (visit.is_possible(records)
       and visit.taxis_within(records, prices.parking.max_taxi_minutes))
   claim never panics except [dutch_time.netherlands]
+
+  if records.contradiction() is some(contradiction) { fail contradiction }
+  if records.long_taxi(prices.parking.max_taxi_minutes) is some(too_long) { fail too_long }
 
   found = bags.identify(records.arrival.bag_scans, records.departure.bag_scans)
   bill_with_bags(prices, records, found.counts())
@@ -80,13 +88,11 @@ pub fn bill(prices: Tariff, records: Visit) -> Invoice uses nothing {
 
 // Bills for the bags in `handled`, and doesn't look at the visit's scans.
 pub fn bill_with_bags(prices: Tariff, records: Visit, handled: BagCounts) -> Invoice uses nothing {
-  claim (fails visit.Contradiction(_))
-    == not (visit.is_possible(records)
-      and visit.taxis_within(records, prices.parking.max_taxi_minutes))
+  proved require is_consistent(prices, records)
+
   claim never panics except [dutch_time.netherlands]
 
-  // Every possible visit is billed, unless a taxi is too long or its charges together don't fit in
-  // 64 bits of cents.
+  // Every such visit is billed, unless its charges together don't fit in 64 bits of cents.
   claim every from: Moment, until: Moment {
     weight = runway.billed_tonnes(records.aircraft.max_takeoff_kg, prices.minimum_tonnes)
     class = noise.rate(prices.noise, records.aircraft.noise).class
@@ -96,12 +102,7 @@ pub fn bill_with_bags(prices: Tariff, records: Visit, handled: BagCounts) -> Inv
       + handled.departing_local * prices.departure.local_bag.units
       + handled.departing_transfer * prices.transfer_bag.units
       + parking.periods_owed(until - from, prices.parking) * weight * prices.parking.per_tonne.units
-    if visit.is_possible(records)
-        and visit.taxis_within(records, prices.parking.max_taxi_minutes)
-        and parking.spans(records.stands, from, until)
-        and money.fits(gross) {
-      succeeds
-    }
+    if parking.spans(records.stands, from, until) and money.fits(gross) { succeeds }
   }
 
   // Both flights are priced by the right class, each at its own rates.
@@ -196,9 +197,6 @@ pub fn bill_with_bags(prices: Tariff, records: Visit, handled: BagCounts) -> Inv
   claim if succeeds and prices.new_routes.all(rebate => rebate.airline != records.airline) {
     is_paid_in_full(result.arrival) and is_paid_in_full(result.departure)
   }
-
-  if records.contradiction() is some(contradiction) { fail contradiction }
-  if records.long_taxi(prices.parking.max_taxi_minutes) is some(too_long) { fail too_long }
 
   aircraft = records.aircraft
   rating = noise.rate(prices.noise, aircraft.noise)

@@ -11,7 +11,8 @@ pub data Tariff {
   noise: NoiseTariff,
   arrival: FlightRates,
   departure: FlightRates,
-  transfer_bag: Price,  // for the whole transfer, and billed to the departure
+  transfer_bag: Price,               // for the whole transfer, and billed to the departure
+  bag_window_minutes: Count = 2880,  // in a run, how far apart two flights of one bag may be
   parking: ParkingRates,
   new_routes: RouteRebates = [],
 }
