@@ -40,6 +40,10 @@ pub fn bill_run(prices: Tariff, visits: [Visit]) -> Run fails Refused | TooLarge
   runs.bill(prices, visits)
 }
 
+// Each statement with its invoices, and then the unmatched bags and the run's total.
+pub fn run_to_text(run: Run) -> Text { printing.run_to_text(run) }
+pub fn run_to_json(run: Run) -> Text { printing.run_to_json(run) }
+
 // The airport's prices.
 pub type Tariff = tariff.Tariff
 pub type FlightRates = tariff.FlightRates

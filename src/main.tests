@@ -3,8 +3,10 @@ import json
 import server/scenarios { CommandResult, run_command, write_file }
 import ./invoice { Invoice }
 import ./money
+import ./runs { Run }
 import ./samples {
-  invoice_json, invoice_text, sample_tariff, sample_visit, tariff_json, visit_json,
+  invoice_json, invoice_text, run_text, sample_tariff, sample_visit, second_visit, tariff_json,
+  visit_json, visits_json,
 }
 import ./billing
 
@@ -325,5 +327,102 @@ test "a time that the invoice can't show is refused" with scenarios {
     late = each("+018000-04-06T15:20:00Z", "9999-12-31T23:00:00Z")
     message = `"departure.runway_time": must be in the years 0 to 9999`
     expect_invalid("visit", "2027-04-06T15:20:00+02:00", late, message)
+  })
+}
+
+fn run_list(list_json: Str, options: Str = "--run") -> CommandResult {
+  write_file("visits.json", list_json)
+  run_command("{options} tariff.json visits.json")
+}
+
+fn refusal_with(messages: [Str]) -> CommandResult {
+  CommandResult {
+    exit_code: 1,
+    stderr: messages.map(message => "turnaround: {message}\n").join(""),
+  }
+}
+
+test "the sample run, printed and as JSON" with scenarios {
+  with_tool(() => {
+    expect run_list(visits_json) == CommandResult { stdout: run_text }
+
+    printed = run_list(visits_json, "--json --run").stdout
+    expect json.decode_strict<Run>(printed)
+      == runs.bill(sample_tariff(), json.decode_strict<List<Visit>>(visits_json))
+
+    compact = printed.words().list().join("")
+    expect compact.starts_with(`{"statements":[{"airline":"HV",`)
+    expect compact.contains(`{"airline":"KL","runway":778.39,"passengers":2464.15,"bags":7.25,`)
+    expect compact.contains(`"parking":25.90,"rebates":-1029.10,"total":2246.59,"invoices":[{`)
+    expect compact.ends_with(
+      `"unmatched_bags":[{"reference":"2027-000412","tag":"0074310003"}],"total":5520.13}`
+    )
+  })
+}
+
+test "an empty run has no statements, and comes to 0.00" with scenarios {
+  with_tool(() => {
+    expect run_list("[]") == CommandResult { stdout: "No unmatched bags\n\nRun total  EUR 0.00\n" }
+    expect run_list("[]", "--json --run").stdout.words().list().join("")
+      == `{"statements":[],"unmatched_bags":[],"total":0.00}`
+  })
+}
+
+test "a refused run gets a line for each visit at fault, and no statements" with scenarios {
+  with_tool(() => {
+    var third = Visit { ..second_visit(), reference: "2027-000414", stands: [] }
+    third.aircraft.registration = "PH-HXB"
+    visits: List<Visit> = [sample_visit(), second_visit(), third, sample_visit()]
+    expect run_list(json.encode(visits), each("--run", "--json --run")) == refusal_with([
+      "visit 1 (2027-000412): visit 4 has the same reference",
+      "visit 3 (2027-000414): no stand is recorded",
+      "visit 4 (2027-000412): visit 1 has the same reference",
+    ])
+
+    expect run_list(visits_json.replace("PH-HXA", "phbxa")) == refusal_with([
+      "visit 1 (2027-000412): the aircraft is on visit 2 at the same time",
+      "visit 2 (2027-000413): the aircraft is on visit 1 at the same time",
+    ])
+  })
+}
+
+test "an amount that doesn't fit names its visit, and a sum names none" with scenarios {
+  with_tool(() => {
+    write_file("tariff.json", tariff_json.replace("3.20", "50000000000000000"))
+    expect run_list(visits_json)
+      == refusal_with(["visit 1 (2027-000412): an amount is too large to bill"])
+
+    write_file("tariff.json", tariff_json.replace("100.00", "30000000000000000"))
+    expect run_list(visits_json)
+      == refusal_with(["can't bill this run: an amount is too large to bill"])
+  })
+}
+
+test "a run stops at the first invalid value" with scenarios {
+  with_tool(() => {
+    expect run_list(visits_json.replace("73708", "74"))
+      == refusal_with([`invalid visits: "[0].aircraft.max_takeoff_kg": must be at least 600`])
+    expect run_list(visit_json) == refusal_with(["invalid visits: must be a list"])
+    expect run_list("[") == refusal_with(["invalid visits: must be JSON, but ends too soon"])
+  })
+}
+
+test "a reference can't forge a line of a run or of its refusal" with scenarios {
+  with_tool(() => {
+    forged = visits_json.replace("2027-000412", `1\nRun total`)
+    expect run_list(forged).stdout.lines().count(line => line.starts_with("Run total")) == 1
+    expect run_list(forged.replace("PH-HXA", "PH-BXA")).stderr.lines().size == 2
+  })
+}
+
+test "the tariff may give the bags' window, in whole minutes from 0" with scenarios {
+  with_tool(() => {
+    field = `3.20, "bag_window_minutes":`
+    expect_invalid("tariff", "3.20", "{field} -1", `"bag_window_minutes": can't be negative`)
+    expect_invalid("tariff", "3.20", "{field} 0.5", `"bag_window_minutes": must be a whole number`)
+
+    write_file("tariff.json", tariff_json.replace("3.20", "{field} 0"))
+    expect_total(run_list(visits_json), "5,522.88")
+    expect run_command("tariff.json visit.json") == CommandResult { stdout: invoice_text }
   })
 }

@@ -1,4 +1,4 @@
-// Writes an invoice for people, or for other programs.
+// Writes an invoice or a run for people, or for other programs.
 import json
 import unicode
 import ./dutch_time
@@ -6,6 +6,9 @@ import ./invoice { FlightBill, Invoice, Section }
 import ./lines { Basis, Rebate }
 import ./money { Euro, Percent }
 import ./noise { Rating }
+import ./runs { Run }
+import ./statements { Statement }
+import ./tracing { UnmatchedBag }
 
 pub fn to_json(bill: Invoice) -> Text { json.pretty(json.encode(bill)) + "\n" }
 
@@ -30,6 +33,44 @@ pub fn to_text(bill: Invoice) -> Text {
 
   // The tables also replace any control characters in the names.
   unicode.format_table(top, []) + "\n" + unicode.format_table(rows, [:left, :left, :right])
+}
+
+pub fn run_to_json(run: Run) -> Text { json.pretty(json.encode(run)) + "\n" }
+
+pub fn run_to_text(run: Run) -> Text {
+  var text = ""
+  for statement in run.statements {
+    text.add("Statement for {statement.airline}\n\n{summarize(statement)}\n")
+    for bill in statement.invoices { text.add("{to_text(bill)}\n") }
+  }
+
+  text.add("{list_unmatched(run.unmatched_bags)}\nRun total  EUR {euros(run.total)}\n")
+  text
+}
+
+fn summarize(statement: Statement) -> Text {
+  var rows: List<List<Text>> = [["Reference", "Aircraft", "Take-off", "EUR"]]
+  for row in statement.rows() {
+    rows.push([row.reference, row.registration, "{row.takeoff_day}", euros(row.total)])
+  }
+
+  rows.push([])
+  rows.push(["Runway", "", "", euros(statement.runway)])
+  rows.push(["Passengers", "", "", euros(statement.passengers)])
+  rows.push(["Bags", "", "", euros(statement.bags)])
+  rows.push(["Parking", "", "", euros(statement.parking)])
+  rows.push(["Rebates", "", "", euros(statement.rebates)])
+  rows.push(["Total", "", "", euros(statement.total)])
+  unicode.format_table(rows, [:left, :left, :left, :right])
+}
+
+fn list_unmatched(bags: [UnmatchedBag]) -> Text {
+  if bags.is_empty() { return "No unmatched bags\n" }
+
+  var rows: List<List<Text>> = [["Reference", "Tag"]]
+  for bag in bags { rows.push([bag.reference, bag.tag]) }
+
+  "Unmatched bags, billed to nobody\n\n" + unicode.format_table(rows, [])
 }
 
 fn explain_rating(rating: Rating) -> Text {

@@ -8,6 +8,8 @@ pub const tariff_json: Str = embed "../examples/tariff.json"
 pub const visit_json: Str = embed "../examples/visit.json"
 pub const invoice_text: Str = embed "../examples/invoice.txt"
 pub const invoice_json: Str = embed "../examples/invoice.json"
+pub const visits_json: Str = embed "../examples/visits.json"
+pub const run_text: Str = embed "../examples/run.txt"
 
 pub fn sample_tariff() -> Tariff { json.decode_strict<Tariff>(tariff_json) }
 pub fn sample_visit() -> Visit { json.decode_strict<Visit>(visit_json) }

@@ -14,15 +14,17 @@ cat > src/main.tests <<'END'
 import json
 import time
 import airport/turnaround {
-  Aircraft, Contradiction, Flight, FlightRates, Invoice, NoiseClass, NoiseFigures, NoisePoint,
-  NoiseTariff, ParkingRates, PassengerCounts, RouteRebate, RouteRebates, Scan, Stay, Tariff,
-  TooLarge, Visit,
+  Aircraft, Contradiction, Fault, Flight, FlightRates, Invoice, NoiseClass, NoiseFigures,
+  NoisePoint, NoiseTariff, ParkingRates, PassengerCounts, Refused, RouteRebate, RouteRebates, Run,
+  Scan, Stay, Tariff, TooLarge, UnmatchedBag, Visit,
 }
 
 const tariff_json: Str = embed "tariff.json"
 const visit_json: Str = embed "visit.json"
 const invoice_text: Str = embed "invoice.txt"
 const invoice_json: Str = embed "invoice.json"
+const visits_json: Str = embed "visits.json"
+const run_text: Str = embed "run.txt"
 
 test "the example is billed as the command bills it" {
   prices = json.decode_strict<Tariff>(tariff_json)
@@ -116,6 +118,32 @@ test "the two kinds of refusal can be told apart" {
 
   too_dear = Tariff { ..small_tariff(), transfer_bag: 92_233_720_368_547_758 }
   expect turnaround.bill(too_dear, small_visit()) fails TooLarge {}
+}
+
+test "a run is billed as the command bills it, and all of it can be read" {
+  prices = json.decode_strict<Tariff>(tariff_json)
+  run = turnaround.bill_run(prices, json.decode_strict<List<Visit>>(visits_json))
+  expect turnaround.run_to_text(run) == run_text
+  expect json.decode_strict<Run>(turnaround.run_to_json(run)) == run
+  expect run.total == 5520.13
+  expect run.unmatched_bags == [UnmatchedBag { reference: "2027-000412", tag: "0074310003" }]
+
+  kl = run.statements[1]
+  expect kl.airline == "KL" and kl.invoices[0].total == 2246.59
+  expect [kl.runway, kl.passengers, kl.bags, kl.parking, kl.rebates, kl.total]
+    == [778.39, 2464.15, 7.25, 25.90, -1029.10, 2246.59]
+  expect kl.rows().map(row => "{row.reference} {row.registration} {row.takeoff_day} {row.total}")
+    == ["2027-000412 PH-BXA 2027-04-06 2246.59"]
+}
+
+test "a refused run lists the visits at fault" {
+  visits = [small_visit(), Visit { ..small_visit(), stands: [] }]
+  expect turnaround.bill_run(small_tariff(), visits) fails Refused {
+    faults: [
+      Fault { place: 1, reference: "1", reason: :same_reference(2) },
+      Fault { place: 2, reference: "1", reason: :contradiction(:no_stand) },
+    ],
+  }
 }
 END
 

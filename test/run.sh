@@ -11,3 +11,11 @@ code=0
 "$PROGRAM" "$examples/tariff.json" "$examples/visit.json" > /dev/full 2> errors || code=$?
 test "$code" = 3
 grep -q 'the invoice is incomplete' errors
+
+"$PROGRAM" --run "$examples/tariff.json" "$examples/visits.json" > run.txt
+diff "$examples/run.txt" run.txt
+
+code=0
+"$PROGRAM" --run "$examples/tariff.json" "$examples/visits.json" > /dev/full 2> errors || code=$?
+test "$code" = 3
+grep -q 'the run is incomplete' errors
