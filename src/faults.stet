@@ -31,13 +31,63 @@ Fault is Shown {
   fn text(self) -> LogLine { "visit {@place} ({@reference}): {@reason}" }
 }
 
+// Each lands before the other takes off.
+spec fn share_aircraft(a: Visit, b: Visit) -> Bool {
+  plain_registration(a.aircraft.registration) == plain_registration(b.aircraft.registration)
+    and a.arrival.runway_time < b.departure.runway_time
+    and b.arrival.runway_time < a.departure.runway_time
+}
+
+spec fn has_namesake(visits: [Visit], at: Int) -> Bool {
+  0 <= at < visits.size and any other in 0..visits.size {
+    other != at and visits[other].reference == visits[at].reference
+  }
+}
+
+spec fn has_clash(visits: [Visit], at: Int) -> Bool {
+  0 <= at < visits.size
+    and any other in 0..visits.size { other != at and share_aircraft(visits[at], visits[other]) }
+}
+
 // One for each visit that's at fault, in the list's order.
 pub fn find(prices: Tariff, visits: [Visit]) -> List<Fault> {
+  claim every at, records in visits {
+    result.any(fault => fault.place == at + 1)
+      == (not (billing.bill(prices, records) succeeds)
+        or has_namesake(visits, at)
+        or has_clash(visits, at))
+  }
+
+  claim every fault in result {
+    fault.place <= visits.size and fault.reference == visits[fault.place - 1].reference
+  }
+
+  claim every later in 1..result.size { result[later - 1].place < result[later].place }
+  claim if result.is_empty() {
+    every records in visits { billing.is_consistent(prices, records) }
+  }
+
   namesakes = find_namesakes(visits)
   clashes = find_clashes(visits)
 
   var found = List<Fault>()
   for at, records in visits {
+    invariant every fault in found {
+      fault.place <= at and fault.reference == visits[fault.place - 1].reference
+    }
+
+    invariant every later in 1..found.size { found[later - 1].place < found[later].place }
+    invariant every done in 0..at {
+      found.any(fault => fault.place == done + 1)
+        == (refusal_alone(prices, visits[done]) is not none
+          or namesakes[done] is not none
+          or clashes[done] is not none)
+    }
+
+    invariant if found.is_empty() {
+      every done in 0..at { billing.is_consistent(prices, visits[done]) }
+    }
+
     reason = refusal_alone(prices, records)
       else namesakes[at].map(other => Reason.same_reference(other + 1))
       else clashes[at].map(other => Reason.same_aircraft(other + 1))
@@ -50,6 +100,9 @@ pub fn find(prices: Tariff, visits: [Visit]) -> List<Fault> {
 
 // Only billing the visit shows whether its amounts fit.
 fn refusal_alone(prices: Tariff, records: Visit) -> Reason? {
+  claim (result is none) == (billing.bill(prices, records) succeeds)
+  claim if result is none { billing.is_consistent(prices, records) }
+
   _ = billing.bill(prices, records) catch e {
     return match e {
       Contradiction(contradiction) => :contradiction(contradiction)
@@ -62,8 +115,27 @@ fn refusal_alone(prices: Tariff, records: Visit) -> Reason? {
 
 // For each visit, the index of another with its reference.
 fn find_namesakes(visits: [Visit]) -> List<Size?> {
+  claim result.size == visits.size
+  claim every at, other in result { (other is not none) == has_namesake(visits, at) }
+
   var others = List<Size?>.filled(visits.size, none), first_uses = Map<Text, Size>()
   for at, records in visits {
+    invariant others.size == visits.size
+    invariant every reference, first in first_uses {
+      first < at and visits[first].reference == reference
+    }
+
+    invariant every done in 0..at {
+      first_uses.get(visits[done].reference) is some(first)
+        and (first == done or (others[done] is not none and others[first] is not none))
+    }
+
+    invariant every one, namesake in others {
+      if namesake is some(other) {
+        other < visits.size and other != one and visits[other].reference == visits[one].reference
+      }
+    }
+
     if first_uses.get(records.reference) is some(first) {
       others[at] = first
       others[first] = at
@@ -91,19 +163,88 @@ fn plain_registration(written: Str) -> Text {
   written.replace("-", "").replace(" ", "").upper_ascii()
 }
 
-// For each visit, the index of another that has its aircraft at the same time. Going through time,
-// each need only be compared with the aircraft's visit that takes off last so far.
-fn find_clashes(visits: [Visit]) -> List<Size?> {
-  // A visit whose times run backward clashes only with those that land before its take-off.
-  by_start = List
-    .filled_by(visits.size, at => Presence(at, visits[at]))
-    .sorted_by(presence => (min(presence.landing, presence.takeoff), presence.takeoff))
+// A visit whose times run backward clashes only with those that land before its take-off.
+fn Presence.start(self) -> Moment { min(@landing, @takeoff) }
 
-  var others = List<Size?>.filled(visits.size, none), last_to_leave = Map<Text, Size>()
+fn Presence.clashes(self, other: Presence) -> Bool {
+  @aircraft == other.aircraft and @landing < other.takeoff and other.landing < @takeoff
+}
+
+// For each visit, the index of another that has its aircraft at the same time.
+fn find_clashes(visits: [Visit]) -> List<Size?> {
+  claim result.size == visits.size
+  claim every at, other in result { (other is not none) == has_clash(visits, at) }
+
+  var by_start = List.filled_by(visits.size, at => Presence(at, visits[at]))
+  spec presences = by_start
+  by_start.sort_by(presence => (presence.start(), presence.takeoff))
+  proof permutation_all_pairs(presences, by_start, (a, b) => a.visit != b.visit)
+  proof permutation_has_same_items(presences, by_start)
+  others = sweep(by_start)
+  prove every a in 0..visits.size {
+    every b in 0..visits.size {
+      presences[a].clashes(presences[b]) == share_aircraft(visits[a], visits[b])
+    }
+  }
+
+  prove every a in presences {
+    every b in presences {
+      if a.visit != b.visit and a.clashes(b) { others[a.visit] is not none }
+    }
+  }
+
+  prove every a in presences {
+    if others[a.visit] is not none {
+      any b in presences { a.visit != b.visit and a.clashes(b) }
+    }
+  }
+
+  others
+}
+
+// Going through time, each need only be compared with its aircraft's last to take off so far.
+fn sweep(by_start: [Presence]) -> List<Size?> {
+  proved require every presence in by_start { presence.visit < by_start.size }
+  proved require every later in 0..by_start.size {
+    every earlier in 0..later {
+      (a, b) = (by_start[earlier], by_start[later])
+      a.visit != b.visit
+        and (a.start() < b.start() or (a.start() == b.start() and a.takeoff <= b.takeoff))
+    }
+  }
+
+  claim result.size == by_start.size
+  claim every a in by_start {
+    (result[a.visit] is not none) == any b in by_start { a.visit != b.visit and a.clashes(b) }
+  }
+
+  var others = List<Size?>.filled(by_start.size, none), last_to_leave = Map<Text, Size>()
   for at, presence in by_start {
+    invariant others.size == by_start.size
+    invariant every aircraft, last in last_to_leave {
+      last < at and by_start[last].aircraft == aircraft
+    }
+
+    invariant every done in 0..at {
+      last_to_leave.get(by_start[done].aircraft) is some(last)
+        and by_start[done].takeoff <= by_start[last].takeoff
+    }
+
+    invariant every a in 0..at {
+      every b in 0..at {
+        if a != b and by_start[a].clashes(by_start[b]) { others[by_start[a].visit] is not none }
+      }
+    }
+
+    invariant every a in by_start {
+      if others[a.visit] is not none {
+        any b in by_start { a.visit != b.visit and a.clashes(b) }
+      }
+    }
+
     if last_to_leave.get(presence.aircraft) is some(last) {
       other = by_start[last]
-      if other.landing < presence.takeoff and presence.landing < other.takeoff {
+      if presence.clashes(other) {
         others[presence.visit] = other.visit
         others[other.visit] = presence.visit
       }

@@ -48,16 +48,52 @@ pub type Statement {
 
 pub Statement is Json
 
-// One for each airline, in order of its code. Fails with `money.TooLarge` if a sum doesn't fit.
+// The statements' invoices, one after another.
+pub spec fn all_invoices(statements: [Statement]) -> [Invoice] {
+  statements.flat_map(statement => statement.invoices)
+}
+
+// True if each airline has one statement at most, in order of its code, and none is empty.
+pub spec fn are_by_airline(statements: [Statement]) -> Bool {
+  statements.all(statement => not statement.invoices.is_empty())
+    and every later in 1..statements.size {
+      statements[later - 1].airline < statements[later].airline
+    }
+}
+
+// Fails with `money.TooLarge` if a sum doesn't fit.
 internal fn by_airline(take invoices: List<Invoice>) -> List<Statement> {
-  require every billed in invoices { billed.departure.runway_time is not none }
+  proved require every billed in invoices { billed.departure.runway_time is not none }
+
+  claim if succeeds {
+    is_permutation(all_invoices(result), old invoices) and are_by_airline(result)
+  }
 
   invoices.sort_by(
     billed => (billed.heading.airline[..], takeoff(billed), billed.heading.reference[..])
   )
 
+  gather(invoices)
+}
+
+fn gather(take sorted: List<Invoice>) -> List<Statement> {
+  proved require every billed in sorted { billed.departure.runway_time is not none }
+  proved require every later in 1..sorted.size {
+    sorted[later - 1].heading.airline <= sorted[later].heading.airline
+  }
+
+  claim if succeeds {
+    identical(all_invoices(result), old sorted) and are_by_airline(result)
+  }
+
   var statements = List<Statement>()
-  for billed in take invoices {
+  for at, billed in take sorted {
+    invariant identical(all_invoices(statements), (old sorted)[..at])
+    invariant are_by_airline(statements)
+    invariant if statements.last() is some(last) {
+      at > 0 and last.airline == (old sorted)[at - 1].heading.airline
+    }
+
     if statements.last()?.airline != billed.heading.airline {
       statements.push(Statement(billed.heading.airline))
     }
@@ -89,6 +125,9 @@ fn Statement.new(airline: AirlineCode) -> Statement {
 
 fn Statement.add(edit self, take billed: Invoice) {
   proved require billed.heading.airline == @airline, billed.departure.runway_time is not none
+
+  claim @airline == old @airline
+  claim if succeeds { identical(@invoices, old @invoices + [old billed]) }
 
   Invoice { arrival, departure, .. } = billed
   runway = plus_both(@runway, arrival.runway.charged, departure.runway.charged)
