@@ -36,7 +36,12 @@ pub fn to_text(billed: Invoice) -> Text { printing.to_text(billed) }
 pub fn to_json(billed: Invoice) -> Text { printing.to_json(billed) }
 
 // Bills the visits together, in whatever order they're listed, with a statement for each airline.
-pub fn bill_run(prices: Tariff, visits: [Visit]) -> Run fails Refused | TooLarge uses nothing {
+pub fn bill_run(prices: Tariff, take visits: List<Visit>) -> Run fails Refused | TooLarge
+    uses nothing {
+  // These carry the claims in src/runs.stet over to this function.
+  claim succeeds == (runs.bill(prices, old visits) succeeds)
+  claim if succeeds { result == runs.bill(prices, old visits) }
+
   runs.bill(prices, visits)
 }
 

@@ -49,6 +49,12 @@ spec fn has_clash(visits: [Visit], at: Int) -> Bool {
     and any other in 0..visits.size { other != at and share_aircraft(visits[at], visits[other]) }
 }
 
+pub spec fn have_own_references(visits: [Visit]) -> Bool {
+  every later in 0..visits.size {
+    every earlier in 0..later { visits[earlier].reference != visits[later].reference }
+  }
+}
+
 // One for each visit that's at fault, in the list's order.
 pub fn find(prices: Tariff, visits: [Visit]) -> List<Fault> {
   claim every at, records in visits {
@@ -63,6 +69,7 @@ pub fn find(prices: Tariff, visits: [Visit]) -> List<Fault> {
   }
 
   claim every later in 1..result.size { result[later - 1].place < result[later].place }
+  claim if result.is_empty() { have_own_references(visits) }
   claim if result.is_empty() {
     every records in visits { billing.is_consistent(prices, records) }
   }

@@ -1,4 +1,3 @@
-import ./invoice { Invoice }
 import ./printing
 import ./samples { sample_tariff, sample_visit, second_visit }
 import ./tariff { RouteRebate }
@@ -94,6 +93,14 @@ test "a local bag that's on two arrivals is billed to the later one" {
   run = with_sample(second_visit(inbound: [local("0074310002")]))
   expect bag_lines(run.sample())[..3]
     == ["1 local x 0.85", "1 transfer, billed to the onward flight", "1 billed to a later flight"]
+  expect run.totals() == (2248.49, 3269.29)
+}
+
+test "of two flights at one time, the higher reference by character code pays" {
+  (low, high) = each(("10", "9"), ("Z", "a"), ("1", "1 "))
+  second = Visit { ..second_visit(0h, [local("0074310002")]), reference: high }
+  run = bill(sample_tariff(), [second, Visit { ..sample_visit(), reference: low }])
+  expect bag_lines(run.sample())[2] == "1 billed to a later flight"
   expect run.totals() == (2248.49, 3269.29)
 }
 

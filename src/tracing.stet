@@ -33,8 +33,14 @@ type Fate =
 
 data Outcome { tag: Int, visit: Size, fate: Fate }
 
-// The visits may be in any order, so long as their references differ.
+// The visits come in order of reference, which settles a tie between their flights.
 pub fn trace(visits: [Visit], window_minutes: Count) -> Traced {
+  proved require every later in 1..visits.size {
+    visits[later - 1].reference < visits[later].reference
+  }
+
+  claim result.counts.size == visits.size
+
   sightings = sightings_by_tag(visits)
   outcomes = split_into_bags(sightings, window_minutes).flat_map(bag => settle(bag))
   Traced { counts: tally(outcomes, visits.size), unmatched: list_unmatched(outcomes, visits) }
@@ -42,14 +48,14 @@ pub fn trace(visits: [Visit], window_minutes: Count) -> Traced {
 
 // Each tag's flights are in order of runway time, with take-offs and then lower references first.
 fn sightings_by_tag(visits: [Visit]) -> List<Sighting> {
-  var flights = List<(Moment, Bool, Str, Size)>()
+  var flights = List<(Moment, Bool, Size)>()
   for at, records in visits {
-    flights.push((records.arrival.runway_time, true, records.reference, at))
-    flights.push((records.departure.runway_time, false, records.reference, at))
+    flights.push((records.arrival.runway_time, true, at))
+    flights.push((records.departure.runway_time, false, at))
   }
 
   flights.sort()
-  var sightings = flights.flat_map(((_, is_arrival, _, at)) => {
+  var sightings = flights.flat_map(((_, is_arrival, at)) => {
     sightings_on(if is_arrival { visits[at].arrival } else { visits[at].departure }, at, is_arrival)
   })
 

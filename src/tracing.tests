@@ -47,13 +47,6 @@ test "a landing begins a new bag after a take-off, even one at the same time" {
     == [BagCounts { arriving_local: 1 }, BagCounts { departing_local: 1 }]
 }
 
-test "of two flights at one time, the higher reference by character code pays" {
-  (low, high) = each(("10", "9"), ("Z", "a"), ("1", "1 "))
-  visits = [high, low].map(reference => visit_with(reference, 0h, scanned(:local), []))
-  expect trace(visits, 0).counts
-    == [BagCounts { arriving_local: 1 }, BagCounts { arriving_later: 1 }]
-}
-
 test "a bag that's offloaded from the aircraft that brought it is shown once on that invoice" {
   offloaded = visit_with("1", 0h, scanned(:local), scanned(:local))
   taken = visit_with("2", 1h, [], scanned(:local))
