@@ -1,4 +1,6 @@
 // Follows each tag through the flights of a run, to find its bags and who pays for each.
+part tracing_rules, proofs/tracing
+
 import ./bags { BagCounts }
 import ./money { Count }
 import ./visit { BagTag, Flight, Name, Visit }
@@ -39,34 +41,133 @@ pub fn trace(visits: [Visit], window_minutes: Count) -> Traced {
     visits[later - 1].reference < visits[later].reference
   }
 
+  spec found = split_into_bags(sightings_by_tag(visits), window_minutes)
+
   claim result.counts.size == visits.size
+  claim every at, counts in result.counts {
+    is_tally(counts, found.flat_map(bag => right_outcomes(bag)), at)
+  }
+
+  claim every bag in found { is_billed_once(bag) }
+
+  // Over the whole run, there's one charge for each bag that leaves or whose journey ends here.
+  claim bags_paid_for(result.counts) == found.count(bag => leaves(bag) or not is_transfer(bag))
 
   sightings = sightings_by_tag(visits)
   outcomes = split_into_bags(sightings, window_minutes).flat_map(bag => settle(bag))
+  prove identical(outcomes, found.flat_map(bag => right_outcomes(bag)))
+  prove every bag in found { is_billed_once(bag) } by {
+    each_bag_is_billed_once(bag, sightings, window_minutes)
+  }
+
+  proof charges_add_up(found)
+
   Traced { counts: tally(outcomes, visits.size), unmatched: list_unmatched(outcomes, visits) }
 }
 
-// Each tag's flights are in order of runway time, with take-offs and then lower references first.
 fn sightings_by_tag(visits: [Visit]) -> List<Sighting> {
-  var flights = List<(Moment, Bool, Size)>()
-  for at, records in visits {
-    flights.push((records.arrival.runway_time, true, at))
-    flights.push((records.departure.runway_time, false, at))
+  claim every sighting: Sighting { result.has(sighting) == is_recorded(sighting, visits) }
+  claim are_in_order(result)
+
+  var sightings = sightings_by_flight(visits)
+  spec by_flight = sightings
+  sightings.sort_by_int(sighting => sighting.tag)  // This keeps the flights' order within a tag.
+  prove every later in 0..sightings.size {
+    every earlier in 0..later {
+      if sightings[earlier].tag == sightings[later].tag {
+        flies_before(sightings[earlier], sightings[later])
+      }
+    }
+  } by {
+    tied_items_kept_order(sightings, by_flight, earlier, later, (a, b) => a.tag < b.tag)
   }
 
-  flights.sort()
-  var sightings = flights.flat_map(((_, is_arrival, at)) => {
-    sightings_on(if is_arrival { visits[at].arrival } else { visits[at].departure }, at, is_arrival)
-  })
+  sightings
+}
 
-  sightings.sort_by_int(sighting => sighting.tag)  // This keeps the flights' order within a tag.
+// A flight's runway time, whether it's the arrival, and its visit. Flights sort by these.
+type Movement = (Moment, Bool, Size)
+
+spec fn is_movement(movement: Movement, visits: [Visit]) -> Bool {
+  visits.get(movement.2) is some(records)
+    and movement.0
+      == if movement.1 { records.arrival.runway_time } else { records.departure.runway_time }
+}
+
+fn list_movements(visits: [Visit]) -> List<Movement> {
+  claim every movement: Movement { result.has(movement) == is_movement(movement, visits) }
+  claim every later in 0..result.size {
+    every earlier in 0..later { result[earlier] < result[later] }
+  }
+
+  var movements = List<Movement>()
+  for at, records in visits {
+    invariant every movement: Movement {
+      movements.has(movement) == (movement.2 < at and is_movement(movement, visits))
+    }
+
+    invariant every later in 0..movements.size {
+      every earlier in 0..later { movements[earlier] != movements[later] }
+    }
+
+    movements.push((records.arrival.runway_time, true, at))
+    movements.push((records.departure.runway_time, false, at))
+  }
+
+  movements.sort()
+  movements
+}
+
+spec fn each_tag_is_in_order(sightings: [Sighting]) -> Bool {
+  every later in 0..sightings.size {
+    every earlier in 0..later {
+      sightings[earlier].tag != sightings[later].tag
+        or flies_before(sightings[earlier], sightings[later])
+    }
+  }
+}
+
+fn sightings_by_flight(visits: [Visit]) -> List<Sighting> {
+  claim every sighting: Sighting { result.has(sighting) == is_recorded(sighting, visits) }
+  claim each_tag_is_in_order(result)
+
+  movements = list_movements(visits)
+  var sightings = List<Sighting>()
+  for done, (_, is_arrival, at) in movements {
+    invariant every seen: Sighting {
+      sightings.has(seen)
+        == (is_recorded(seen, visits)
+          and movements[..done].has((seen.runway_time, seen.is_arrival, seen.visit)))
+    }
+
+    invariant each_tag_is_in_order(sightings)
+
+    flight = if is_arrival { visits[at].arrival } else { visits[at].departure }
+    prove is_movement(movements[done], visits)
+    prove every seen in sightings {
+      (seen.runway_time, seen.is_arrival, seen.visit) < movements[done]
+    }
+
+    sightings.append(sightings_on(flight, at, is_arrival))
+  }
+
   sightings
 }
 
 fn sightings_on(flight: Flight, at: Size, is_arrival: Bool) -> List<Sighting> {
+  claim every sighting: Sighting {
+    result.has(sighting)
+      == (sighting.visit == at and sighting.is_arrival == is_arrival and is_on(sighting, flight))
+  }
+
+  claim every later in 0..result.size {
+    every earlier in 0..later { result[earlier].tag != result[later].tag }
+  }
+
+  proof tags_have_own_numbers()
   marked = bags.transfer_tags(flight.bag_scans)
   bags.tags(flight.bag_scans).map(tag => Sighting {
-    tag: tag.parse_digits(10) else panic("a tag is ten digits"),
+    tag: tag.parse_digits(10) else never,
     visit: at,
     is_arrival,
     runway_time: flight.runway_time,
@@ -82,10 +183,25 @@ fn Sighting.continues(self, before: Sighting, window_minutes: Count) -> Bool {
 }
 
 fn split_into_bags(sightings: [Sighting], window_minutes: Count) -> List<[Sighting]> {
+  claim identical(result.flat_map(bag => bag), sightings)
+  claim every bag in result {
+    any start: Int { is_bag_at(bag, sightings, start, window_minutes) }
+  }
+
   var found = List<[Sighting]>(), start = 0
   for at, sighting in sightings {
+    invariant 0 <= start <= at and (at < sightings.size or start == at)
+    invariant identical(found.flat_map(bag => bag), sightings[..start])
+    invariant every bag in found {
+      any first: Int { is_bag_at(bag, sightings, first, window_minutes) }
+    }
+
+    invariant not is_same_bag(sightings, start, window_minutes)
+    invariant every within in start + 1..at + 1 { is_same_bag(sightings, within, window_minutes) }
+
     if sightings.get(at + 1) is some(next) and next.continues(sighting, window_minutes) { continue }
 
+    prove is_bag_at(sightings[start..at + 1], sightings, start, window_minutes)
     found.push(sightings[start..at + 1])
     start = at + 1
   }
@@ -95,8 +211,16 @@ fn split_into_bags(sightings: [Sighting], window_minutes: Count) -> List<[Sighti
 
 // Gives an outcome for each of one bag's flights. Only the last can pay.
 fn settle(bag: [Sighting]) -> List<Outcome> {
+  claim identical(result, right_outcomes(bag))
+
   var departures = Set<Size>()
-  for flight in bag {
+  for done, flight in bag {
+    invariant every at: Size {
+      departures.has(at) == bag[..done].any(other => other.visit == at and not other.is_arrival)
+    }
+
+    invariant departures.is_empty() == not leaves(bag[..done])
+
     if not flight.is_arrival { departures.add(flight.visit) }
   }
 
@@ -121,8 +245,16 @@ table fate_of(is_arrival: Bool, transfers: Bool, is_last: Bool, is_on_own_depart
 }
 
 fn tally(outcomes: [Outcome], visit_count: Size) -> List<BagCounts> {
+  claim result.size == visit_count
+  claim every at, counts in result { is_tally(counts, outcomes, at) }
+  claim bags_paid_for(result) == outcomes.count(outcome => is_paid(outcome.fate))
+
   var all = List.filled(visit_count, BagCounts {})
-  for outcome in outcomes {
+  for done, outcome in outcomes {
+    invariant all.size == visit_count
+    invariant every at, so_far in all { is_tally(so_far, outcomes[..done], at) }
+    invariant bags_paid_for(all) == outcomes[..done].count(earlier => is_paid(earlier.fate))
+
     edit counts = all[outcome.visit]
     match outcome.fate {
       :arriving_local => counts.arriving_local += 1
