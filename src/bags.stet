@@ -14,7 +14,7 @@ pub data Bags {
   departing_transfer: Set<BagTag>,
 }
 
-spec fn is_scanned(tag: BagTag, scans: [Scan]) -> Bool {
+pub spec fn is_scanned(tag: BagTag, scans: [Scan]) -> Bool {
   any scan in scans { scan.tag == tag }
 }
 
@@ -23,7 +23,7 @@ spec fn is_marked(tag: BagTag, scans: [Scan]) -> Bool {
 }
 
 // One scan that says so is enough, and so is coming in and going out under the same tag.
-spec fn transfers(tag: BagTag, inbound: [Scan], outbound: [Scan]) -> Bool {
+pub spec fn transfers(tag: BagTag, inbound: [Scan], outbound: [Scan]) -> Bool {
   is_marked(tag, inbound)
     or is_marked(tag, outbound)
     or (is_scanned(tag, inbound) and is_scanned(tag, outbound))

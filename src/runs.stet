@@ -111,6 +111,18 @@ pub proof fn order_changes_nothing(prices: Tariff, listed: List<Visit>, shuffled
   }
 }
 
+// `visits` is the run's list once it's in order of reference, as `bill` claims.
+pub proof fn lone_visit_keeps_its_invoice(prices: Tariff, visits: [Visit], at: Size) {
+  require every later in 1..visits.size { visits[later - 1].reference < visits[later].reference }
+  require every records in visits { billing.is_consistent(prices, records) }
+  require at < visits.size, tracing.shares_no_tag(visits, at)
+
+  claim if bill_sorted(prices, visits) returns run
+      and billing.bill(prices, visits[at]) returns alone {
+    statements.all_invoices(run.statements).has(alone)
+  }
+}
+
 fn Run.new(take by_airline: List<Statement>, take unmatched_bags: List<UnmatchedBag>) -> Run {
   var total: Euro = 0
   for statement in by_airline { total = money.add(total, statement.total) }

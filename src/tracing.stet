@@ -53,6 +53,23 @@ pub fn trace(visits: [Visit], window_minutes: Count) -> Traced {
   // Over the whole run, there's one charge for each bag that leaves or whose journey ends here.
   claim bags_paid_for(result.counts) == found.count(bag => leaves(bag) or not is_transfer(bag))
 
+  // A visit that shares no tag has the bags that it has alone.
+  claim every at, records in visits {
+    if shares_no_tag(visits, at) and records.arrival.runway_time < records.departure.runway_time {
+      result.counts[at]
+        == bags.identify(records.arrival.bag_scans, records.departure.bag_scans).counts()
+    }
+  } by {
+    lone_visit_keeps_its_bags(
+      visits,
+      sightings_by_tag(visits),
+      found,
+      at,
+      result.counts[at],
+      window_minutes,
+    )
+  }
+
   sightings = sightings_by_tag(visits)
   outcomes = split_into_bags(sightings, window_minutes).flat_map(bag => settle(bag))
   prove identical(outcomes, found.flat_map(bag => right_outcomes(bag)))
@@ -273,6 +290,7 @@ fn tally(outcomes: [Outcome], visit_count: Size) -> List<BagCounts> {
 fn list_unmatched(outcomes: [Outcome], visits: [Visit]) -> List<UnmatchedBag> {
   unmatched = outcomes.filter(outcome => outcome.fate == :unmatched).map(outcome => UnmatchedBag {
     reference: visits[outcome.visit].reference,
+    // allow(slow-guard): it's ten digits for each unmatched bag.
     tag: outcome.tag.zero_pad(10),
   })
 

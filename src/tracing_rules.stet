@@ -105,3 +105,15 @@ spec fn is_billed_once(bag: [Sighting]) -> Bool {
   right_outcomes(bag).count(outcome => is_paid(outcome.fate))
     == if leaves(bag) or not is_transfer(bag) { 1 } else { 0 }
 }
+
+spec fn has_tag(records: Visit, tag: BagTag) -> Bool {
+  records.arrival.bag_scans.any(scan => scan.tag == tag)
+    or records.departure.bag_scans.any(scan => scan.tag == tag)
+}
+
+// True if no visit but the one at `at` has any of its tags.
+pub spec fn shares_no_tag(visits: [Visit], at: Int) -> Bool {
+  visits.get(at) is some(records) and every other in 0..visits.size {
+    other == at or every tag: BagTag { not (has_tag(records, tag) and has_tag(visits[other], tag)) }
+  }
+}
