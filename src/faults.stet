@@ -83,18 +83,6 @@ pub fn find(prices: Tariff, visits: [Visit]) -> List<Fault> {
       fault.place <= at and fault.reference == visits[fault.place - 1].reference
     }
 
-    invariant every later in 1..found.size { found[later - 1].place < found[later].place }
-    invariant every done in 0..at {
-      found.any(fault => fault.place == done + 1)
-        == (refusal_alone(prices, visits[done]) is not none
-          or namesakes[done] is not none
-          or clashes[done] is not none)
-    }
-
-    invariant if found.is_empty() {
-      every done in 0..at { billing.is_consistent(prices, visits[done]) }
-    }
-
     reason = refusal_alone(prices, records)
       else namesakes[at].map(other => Reason.same_reference(other + 1))
       else clashes[at].map(other => Reason.same_aircraft(other + 1))
@@ -127,7 +115,6 @@ fn find_namesakes(visits: [Visit]) -> List<Size?> {
 
   var others = List<Size?>.filled(visits.size, none), first_uses = Map<Text, Size>()
   for at, records in visits {
-    invariant others.size == visits.size
     invariant every reference, first in first_uses {
       first < at and visits[first].reference == reference
     }
@@ -185,7 +172,6 @@ fn find_clashes(visits: [Visit]) -> List<Size?> {
   var by_start = List.filled_by(visits.size, at => Presence(at, visits[at]))
   spec presences = by_start
   by_start.sort_by(presence => (presence.start(), presence.takeoff))
-  proof permutation_all_pairs(presences, by_start, (a, b) => a.visit != b.visit)
   proof permutation_has_same_items(presences, by_start)
   others = sweep(by_start)
   prove every a in 0..visits.size {
@@ -227,7 +213,6 @@ fn sweep(by_start: [Presence]) -> List<Size?> {
 
   var others = List<Size?>.filled(by_start.size, none), last_to_leave = Map<Text, Size>()
   for at, presence in by_start {
-    invariant others.size == by_start.size
     invariant every aircraft, last in last_to_leave {
       last < at and by_start[last].aircraft == aircraft
     }

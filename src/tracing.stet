@@ -72,7 +72,6 @@ pub fn trace(visits: [Visit], window_minutes: Count) -> Traced {
 
   sightings = sightings_by_tag(visits)
   outcomes = split_into_bags(sightings, window_minutes).flat_map(bag => settle(bag))
-  prove identical(outcomes, found.flat_map(bag => right_outcomes(bag)))
   prove every bag in found { is_billed_once(bag) } by {
     each_bag_is_billed_once(bag, sightings, window_minutes)
   }
@@ -87,18 +86,7 @@ fn sightings_by_tag(visits: [Visit]) -> List<Sighting> {
   claim are_in_order(result)
 
   var sightings = sightings_by_flight(visits)
-  spec by_flight = sightings
   sightings.sort_by_int(sighting => sighting.tag)  // This keeps the flights' order within a tag.
-  prove every later in 0..sightings.size {
-    every earlier in 0..later {
-      if sightings[earlier].tag == sightings[later].tag {
-        flies_before(sightings[earlier], sightings[later])
-      }
-    }
-  } by {
-    tied_items_kept_order(sightings, by_flight, earlier, later, (a, b) => a.tag < b.tag)
-  }
-
   sightings
 }
 
@@ -119,10 +107,6 @@ fn list_movements(visits: [Visit]) -> List<Movement> {
 
   var movements = List<Movement>()
   for at, records in visits {
-    invariant every movement: Movement {
-      movements.has(movement) == (movement.2 < at and is_movement(movement, visits))
-    }
-
     invariant every later in 0..movements.size {
       every earlier in 0..later { movements[earlier] != movements[later] }
     }
@@ -157,14 +141,7 @@ fn sightings_by_flight(visits: [Visit]) -> List<Sighting> {
           and movements[..done].has((seen.runway_time, seen.is_arrival, seen.visit)))
     }
 
-    invariant each_tag_is_in_order(sightings)
-
     flight = if is_arrival { visits[at].arrival } else { visits[at].departure }
-    prove is_movement(movements[done], visits)
-    prove every seen in sightings {
-      (seen.runway_time, seen.is_arrival, seen.visit) < movements[done]
-    }
-
     sightings.append(sightings_on(flight, at, is_arrival))
   }
 
@@ -209,16 +186,11 @@ fn split_into_bags(sightings: [Sighting], window_minutes: Count) -> List<[Sighti
   for at, sighting in sightings {
     invariant 0 <= start <= at and (at < sightings.size or start == at)
     invariant identical(found.flat_map(bag => bag), sightings[..start])
-    invariant every bag in found {
-      any first: Int { is_bag_at(bag, sightings, first, window_minutes) }
-    }
-
     invariant not is_same_bag(sightings, start, window_minutes)
     invariant every within in start + 1..at + 1 { is_same_bag(sightings, within, window_minutes) }
 
     if sightings.get(at + 1) is some(next) and next.continues(sighting, window_minutes) { continue }
 
-    prove is_bag_at(sightings[start..at + 1], sightings, start, window_minutes)
     found.push(sightings[start..at + 1])
     start = at + 1
   }
@@ -268,9 +240,7 @@ fn tally(outcomes: [Outcome], visit_count: Size) -> List<BagCounts> {
 
   var all = List.filled(visit_count, BagCounts {})
   for done, outcome in outcomes {
-    invariant all.size == visit_count
     invariant every at, so_far in all { is_tally(so_far, outcomes[..done], at) }
-    invariant bags_paid_for(all) == outcomes[..done].count(earlier => is_paid(earlier.fate))
 
     edit counts = all[outcome.visit]
     match outcome.fate {

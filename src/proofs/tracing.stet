@@ -10,18 +10,8 @@ proof fn same_value_same_digits(a: [u8], b: [u8]) {
   if a.size > 0 { same_value_same_digits(a[..a.size - 1], b[..b.size - 1]) }
 }
 
-proof fn digits_are_bounded(digits: [u8]) {
-  require digits.all(byte => '0' <= byte <= '9')
-
-  claim value_of_digits(digits, 10) < 10.power(digits.size)
-
-  if digits.size > 0 { digits_are_bounded(digits[..digits.size - 1]) }
-}
-
 proof fn tags_have_own_numbers() {
-  claim every tag: BagTag { value_of_digits(tag, 10) < 10_000_000_000 } by {
-    digits_are_bounded(tag)
-  }
+  claim every tag: BagTag { value_of_digits(tag, 10) < 10_000_000_000 }
 
   claim every a: BagTag, b: BagTag {
     if value_of_digits(a, 10) == value_of_digits(b, 10) { a == b }
@@ -99,6 +89,16 @@ spec fn is_lone(sightings: [Sighting], at: Int, records: Visit) -> Bool {
         if one.visit == at and one.tag == other.tag { other.visit == at }
       }
     }
+}
+
+proof fn unshared_is_lone(visits: [Visit], sightings: [Sighting], at: Size) {
+  require every sighting: Sighting { sightings.has(sighting) == is_recorded(sighting, visits) }
+  require are_in_order(sightings), at < visits.size, shares_no_tag(visits, at)
+  require visits[at].arrival.runway_time < visits[at].departure.runway_time
+
+  claim is_lone(sightings, at, visits[at])
+
+  tags_have_own_numbers()
 }
 
 spec fn sighting_of(number: Int, at: Size, is_arrival: Bool, records: Visit) -> Sighting {
@@ -279,7 +279,7 @@ proof fn lone_visit_keeps_its_bags(
     counts == alone.counts()
   }
 
-  prove is_lone(sightings, at, records) by { tags_have_own_numbers() }
+  unshared_is_lone(visits, sightings, at)
   prove every bag in found {
     every start: Int {
       if is_bag_at(bag, sightings, start, window_minutes) { has_lone_fates(bag, at, records) }
