@@ -1,16 +1,17 @@
 # Aircraft turnaround charges
 
-A library that bills an airline for one visit to a Dutch airport, and a small command that drives it. It takes the tariff and the visit's records, and gives an invoice in euros with the basis of every charge.
+A library that bills an airline for one visit to a Dutch airport, and a small command that drives it. It takes the tariff and the visit's records, and gives an invoice in euros with the basis of every charge. It also bills a month of visits in one run, with a statement for each airline.
 
 ## Running it
 
     stet build
     tmp/main examples/tariff.json examples/visit.json
     tmp/main --json examples/tariff.json examples/visit.json
+    tmp/main --run examples/tariff.json examples/visits.json
 
-They print [examples/invoice.txt](examples/invoice.txt) and [examples/invoice.json](examples/invoice.json). The example [tariff](examples/tariff.json), whose prices are made up, and [visit](examples/visit.json) show every field but `max_taxi_minutes`, which goes in `parking`. You may leave out that one, `minimum_tonnes`, `minimum_charge`, `new_routes` and the aircraft's `noise`. An unknown field is refused.
+They print [examples/invoice.txt](examples/invoice.txt), [examples/invoice.json](examples/invoice.json) and [examples/run.txt](examples/run.txt). A run takes `--json` too. The example [tariff](examples/tariff.json), whose prices are made up, and [visit](examples/visit.json) show every field but the tariff's `bag_window_minutes`, and `max_taxi_minutes`, which goes in its `parking`. You may leave out those two, `minimum_tonnes`, `minimum_charge`, `new_routes` and the aircraft's `noise`. An unknown field is refused.
 
-The command exits with 1 if it refuses the tariff or the records, 2 for a wrong command line or a file that it can't read, and 3 if the invoice couldn't be written.
+The command exits with 1 if it refuses the tariff or the records, 2 for a wrong command line or a file that it can't read, and 3 if the invoice or the run couldn't be written.
 
 ## Using the library
 
@@ -29,6 +30,8 @@ pub fn invoice_for(tariff_json: Str, visit_json: Str) -> Text {
 
 A `Tariff` and a `Visit` are plain records, which you can also build in code. `bill` returns an `Invoice` (src/invoice.stet), or fails with a `Contradiction` or `TooLarge`. Each of its flights has a `runway_time`, when it landed or took off. That's none only in an invoice that's read from older JSON without it.
 
+`bill_run` takes a `Tariff` and a list of visits, and returns a `Run` (src/runs.stet) for `run_to_text` or `run_to_json`. Its fields are those of the JSON below, and each statement has `rows()`. It fails with `Refused`, whose `faults` each have a `place`, a `reference` and a `reason`, or with `TooLarge` if no visit is at fault but an amount doesn't fit.
+
 ## How a visit is priced
 
 The arrival and the departure each have their own rates. The visit's airline pays for both and gets its own rebates. Partners fly under each other's numbers, so a flight's number is only printed. There's no VAT, passenger tax or night surcharge. [NOTES.md](NOTES.md) has the smaller rules.
@@ -45,7 +48,31 @@ The arrival and the departure each have their own rates. The visit's airline pay
 
 Prices are in whole cents. A percentage is rounded on its own line to the nearest cent, with half a cent going away from zero.
 
-One visit's records can't show what another visit billed, so billing a transferring bag once relies on the baggage hall. It's billed twice if no inbound scan marks it as a transfer, if it's offloaded but left in that departure's scans, or if it's listed under two tags. One that only the inbound scans mark leaves at the local rate, and one that never flies on is billed to nobody.
+One visit's records can't show what another visit billed, so outside a run, billing a transferring bag once relies on the baggage hall. It's billed twice if no inbound scan marks it as a transfer, if it's offloaded but left in that departure's scans, or if it's listed under two tags. One that only the inbound scans mark leaves at the local rate, and one that never flies on is billed to nobody.
+
+## Billing a run
+
+A run bills a JSON list of visits, which may be in any order, or empty. 20,000 visits with 300 scans each take a few seconds and about 800 MB. Each visit is priced as above, except that its bags are followed through the whole run:
+
+- The flights that scanned a tag are taken in order of runway time. At a tie, take-offs come first, and then the lower reference.
+- Each has the same bag as the flight just before it, if they belong to one visit or are at most `bag_window_minutes` apart. That's a whole number from 0, and 2880 if it's left out. A landing that follows a take-off always begins a new bag.
+- A bag transfers if any of its scans says so, or if it has both an arrival and a departure.
+- Only its last flight pays: `transfer_bag` if it transfers, and otherwise that flight's `local_bag`. Rebates apply to what the flight then pays. A transferring bag whose last flight is an arrival is billed to nobody, and listed as unmatched.
+- An arrival shows its transferring bags as it does alone. Any other bags that a flight doesn't pay for get a line of 0.00, such as "2 billed to a later flight".
+
+This has two limits:
+- **A run knows nothing of other runs.** A bag whose flights fall in two runs can be billed in both, or be unmatched in the first. A visit that's handed in to two runs is billed twice.
+- **A tag that's reused within the window is taken for one bag,** and so is billed once, unless the reuse is a landing that follows a take-off.
+
+Each airline gets a statement, in order of its code. It has a row for each visit, by take-off and then reference, then its sums before rebates, its rebates, its total and its invoices. The run ends with the unmatched bags, by reference and then tag, and its total. Codes and references sort by character code.
+
+The JSON has `statements`, `unmatched_bags` and `total`. A statement has `airline`, `runway`, `passengers`, `bags`, `parking`, `rebates` (negative or zero), `total` and `invoices`. An unmatched bag has `reference` and `tag`.
+
+The whole run is refused if a visit would be refused alone, if two have exactly the same reference, or if one aircraft is on two at once, each landing before the other takes off. Registrations match whatever their hyphens, spaces and case of A to Z. Each visit at fault gets one line on standard error, in the list's order. Invalid JSON or an invalid value stops at the first error, whose path counts the visits from 0.
+
+    turnaround: visit 1 (2027-000412): visit 4 has the same reference
+    turnaround: visit 3 (2027-000414): no stand is recorded
+    turnaround: visit 4 (2027-000412): visit 1 has the same reference
 
 ## Clerical slips that are refused
 
@@ -73,18 +100,28 @@ Proved of every invoice that `bill` returns:
 - Each line's amount follows from the numbers in its basis, and each total is the sum of its lines.
 
 Also proved:
-- A bag that comes in on one aircraft and leaves on another is billed once over the two visits, provided that an inbound scan marks it as a transfer and that it isn't also scanned for the first aircraft's departure. Otherwise both visits bill it.
+- Outside a run, a bag that comes in on one aircraft and leaves on another is billed once over the two visits, provided that an inbound scan marks it as a transfer and that it isn't also scanned for the first aircraft's departure. Otherwise both visits bill it.
 - `bill` reports a contradiction exactly when the take-off isn't after the landing, there's no stand, a taxi is too long, or a stay runs backward, is listed twice, overlaps another or lies outside the visit. Which of these it names, and the minutes that it gives for a taxi, are only tested.
 - It bills every other visit, unless the charges before any discount or rebate come to more than 92 quadrillion euros.
 - It can't crash, as long as its built-in rule for Dutch time can be read, which is tested.
 - The check for a rebate that's listed twice refuses exactly the lists that break the limit above.
 
+Proved of every run that `bill_run` returns:
+- Its bags are those that the rules above give, and each invoice's bag lines count them as those rules say. No bag is billed twice, and every bag that leaves is billed exactly once. Only a transfer that never leaves is billed to nobody.
+- Apart from which bags it counts, each invoice has all that's proved of `bill`'s.
+- A visit that shares no tag with another gets the invoice that it gets alone.
+- Each visit is on just its own airline's statement, once. Each airline has one statement, in order of its code.
+- Each of a statement's sums is that of its invoices, together they make its total, and the totals make the run's.
+- If the same visits are billed in two orders, the two runs are the same.
+
+It's also proved that a run is `Refused` exactly when a visit is at fault, and that each such visit is listed once, in order, with its place and reference. These are only tested: which spellings of a registration match, which reason a visit gets, the rows and their order, the list of unmatched bags, and that a run with no visit at fault is billed, without a crash, unless an amount is too large.
+
 The proofs take the records as they're given. A bag with two tags is two bags, and a missing stay or a wrong figure isn't noticed if it's within the limits.
 
-They start at a `Tariff` and a `Visit`, and stop at an `Invoice`. The rest is only tested:
-- **Printing.** On generated visits, each printed amount is worked out again from the basis beside it, each printed fact is compared with a separate model, and the JSON is read back. The example's two invoices are compared whole.
+They start at a `Tariff` and each `Visit`, and stop at an `Invoice` or a `Run`. The rest is only tested:
+- **Printing.** On generated visits, each printed amount is worked out again from the basis beside it, each printed fact is compared with a separate model, and the JSON is read back. The example's two invoices and its printed run are compared whole.
 - **Dutch time,** against the calendar: each change of the clocks from 1996 to 2100, and midnight on generated days.
-- **Reading and the command,** by examples, and on a visit with a million scans under a tariff with 200,000 rebates.
+- **Reading and the command,** by examples, on a visit with a million scans under a tariff with 200,000 rebates, and on runs of 20,000 visits with 300 scans each.
 - **Using the library from another project,** by examples.
 
 The range of each value, the spelling of codes and tags, the order of the noise classes and that no rebates overlap are checked at run time, as they're read from JSON. Code that builds a record that breaks one of these panics there. To avoid that for rebates, gather them in a plain list and call `RouteRebates.of`, which returns none if two overlap. The spelling rules are tested with each Latin-1 character in each position.
