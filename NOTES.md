@@ -1,7 +1,7 @@
 # Notes
 
 ## Open questions
-None.
+- What should a visit earn if `per_visit` is more than its runway charges? The ticket gives each later visit `per_visit`, but rule 3 outranks that. So it gets only what new-route rebates have left of its own runway charges, and the rest is lost. At 400.00, the example visit earns 341.33.
 
 ## Rules that must always hold
 1. A transferring bag is billed once, however often it's scanned.
@@ -17,6 +17,8 @@ None.
 11. The order in which a run's visits are listed changes no statement.
 12. A visit that shares no tag with another in its run gets the invoice that it gets alone.
 13. A run is billed whole or not at all, and a refusal names every visit that's at fault.
+14. A statement's total is the sum of its invoices less its volume rebate, to the cent.
+15. An airline with no more than `after_visits` visits in a run pays what it would without a volume rebate, however busy the others are.
 
 ## Other rules
 - The tariff has no dates of its own. The caller chooses the one that's in force, and it prices the whole visit.
@@ -36,3 +38,5 @@ None.
 - Only the plain hyphen and the plain space are ignored in a registration. A statement shows it as it was written.
 - If no visit is at fault, but a sum, or an invoice with the run's bags, is too large to bill, the run is refused with exit 1 and one line that names no visit.
 - A tag is listed as unmatched once for each bag that's unmatched under it. A run with none says so.
+- A visit with no runway charges left still counts toward `after_visits`, or among the visits that earned a volume rebate.
+- A tariff's `volume_rebate` may be left out, but can't be `null`.
