@@ -59,6 +59,7 @@ pub type RouteRebate = tariff.RouteRebate
 pub type ChargeKind = tariff.ChargeKind
 pub type Offer = tariff.Offer
 pub type RebatePercent = tariff.RebatePercent
+pub type VolumeTerms = tariff.VolumeTerms
 pub type NoiseTariff = noise.NoiseTariff
 pub type Classes = noise.Classes
 pub type NoiseClass = noise.NoiseClass

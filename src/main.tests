@@ -426,3 +426,52 @@ test "the tariff may give the bags' window, in whole minutes from 0" with scenar
     expect run_command("tariff.json visit.json") == CommandResult { stdout: invoice_text }
   })
 }
+
+fn offer_volume_rebate(terms: Str) {
+  write_file("tariff.json", tariff_json.replace("3.20", `3.20, "volume_rebate": ` + terms))
+}
+
+test "a volume rebate needs a whole number of visits from 0, and a price" with scenarios {
+  with_tool(() => {
+    (terms, field, message) = each(
+      (`{"after_visits": -1, "per_visit": 150}`, ".after_visits", "can't be negative"),
+      (`{"after_visits": 1.5, "per_visit": 150}`, ".after_visits", "must be a whole number"),
+      (`{"per_visit": 150}`, ".after_visits", "is needed"),
+      (`{"after_visits": 1, "per_visit": -0.01}`, ".per_visit", "can't be negative"),
+      (
+        `{"after_visits": 1, "per_visit": 0.005}`,
+        ".per_visit",
+        "must have at most 2 digits after the point",
+      ),
+      (`{"after_visits": 1}`, ".per_visit", "is needed"),
+      (
+        `{"after_visits": 1, "per_visit": 150, "airline": "KL"}`,
+        "",
+        "line 27: the name at column 80 isn't allowed here",
+      ),
+      ("[1, 150]", "", "must be an object"),
+      ("null", "", "is null"),
+    )
+    offer_volume_rebate(terms)
+    refusal = refusal_with(["invalid tariff: \"volume_rebate{field}\": {message}"])
+    expect run_list(visits_json) == refusal
+    expect run_command("tariff.json visit.json") == refusal
+  })
+}
+
+test "the last noise class's min_margin may be null, unlike a volume rebate" with scenarios {
+  with_tool(() => {
+    expect_total(
+      run_edited("tariff.json", `"percent": 60`, `"min_margin": null, "percent": 60`),
+      "2,249.34",
+    )
+  })
+}
+
+test "a visit that's billed outside a run earns no volume rebate" with scenarios {
+  with_tool(() => {
+    offer_volume_rebate(`{"after_visits": 0, "per_visit": 150.00}`)
+    expect run_command("tariff.json visit.json") == CommandResult { stdout: invoice_text }
+    expect run_command("--json tariff.json visit.json") == CommandResult { stdout: invoice_json }
+  })
+}

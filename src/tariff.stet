@@ -15,9 +15,10 @@ pub data Tariff {
   bag_window_minutes: Count = 2880,  // in a run, how far apart two flights of one bag may be
   parking: ParkingRates,
   new_routes: RouteRebates = [],
+  volume_rebate: VolumeTerms? = none,
 }
 
-pub Tariff is Json
+pub Tariff is Json { null_is_none = false }
 
 // Arrivals and departures each have their own rates.
 pub data FlightRates {
@@ -36,6 +37,10 @@ pub data ParkingRates {
 }
 
 pub type PeriodMinutes = Int where it >= 1, "must be at least 1"
+
+// In a run, each of an airline's visits after its first `after_visits` earns `per_visit` off its
+// runway charges.
+pub data VolumeTerms { after_visits: Count, per_visit: Price }
 
 // A rebate on one airline's flights to and from one airport.
 pub data RouteRebate {
