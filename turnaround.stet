@@ -15,6 +15,7 @@ import ./src/statements
 import ./src/tariff
 import ./src/tracing
 import ./src/visit
+import ./src/volume
 
 // Reads no files and no clock, so the same records and tariff always give the same invoice.
 pub fn bill(prices: Tariff, records: Visit) -> Invoice fails Contradiction | TooLarge uses nothing {
@@ -108,6 +109,7 @@ pub type Rebate = lines.Rebate
 pub type Run = runs.Run
 pub type Statement = statements.Statement
 pub type StatementRow = statements.StatementRow
+pub type VolumeRebate = volume.VolumeRebate
 pub type UnmatchedBag = tracing.UnmatchedBag
 
 // Amounts.

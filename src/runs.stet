@@ -70,7 +70,8 @@ fn bill_sorted(prices: Tariff, visits: [Visit]) -> Run {
   }
 
   traced = tracing.trace(visits, prices.bag_window_minutes)
-  Run(statements.by_airline(bill_each(prices, visits, traced.counts)), traced.unmatched)
+  invoices = bill_each(prices, visits, traced.counts)
+  Run(statements.by_airline(invoices, prices.volume_rebate), traced.unmatched)
 }
 
 fn bill_each(prices: Tariff, visits: [Visit], counts: [BagCounts]) -> List<Invoice> {

@@ -32,3 +32,12 @@ pub fn second_visit(later: Duration = 2h, inbound: [Scan] = [], outbound: [Scan]
 
   records
 }
+
+// KL visits on three days running, starting with the sample, and HV once. They're out of order.
+pub fn busy_visits() -> List<Visit> {
+  [again("2027-000415", 48h), second_visit(), sample_visit(), again("2027-000414", 24h)]
+}
+
+fn again(reference: Str, later: Duration) -> Visit {
+  Visit { ..second_visit(later), reference, airline: "KL", aircraft: sample_visit().aircraft }
+}

@@ -4,7 +4,9 @@ import time
 import ./dutch_time
 import ./invoice { FlightBill, Invoice, Section }
 import ./money { Euro }
+import ./tariff { VolumeTerms }
 import ./visit { AirlineCode, Name }
+import ./volume { VolumeRebate }
 
 spec fn rebate_cents(flight: FlightBill) -> Int {
   invoice.cents_in(flight.runway.rebates)
@@ -19,7 +21,8 @@ pub type Statement {
   pub readonly passengers: Euro,
   pub readonly bags: Euro,
   pub readonly parking: Euro,
-  pub readonly rebates: Euro,
+  pub readonly rebates: Euro,                 // just those on the invoices
+  pub readonly volume_rebate: VolumeRebate?,  // none unless a visit earned it
   pub readonly total: Euro,
   pub readonly invoices: List<Invoice>,  // by take-off, and then by reference
 }
@@ -41,9 +44,15 @@ pub type Statement {
       + rebate_cents(billed.departure)
       + invoice.cents_in(billed.parking.rebates)
   })
-  claim @total.units == @invoices.sum(billed => billed.total.units)
   claim @total.units
-    == @runway.units + @passengers.units + @bags.units + @parking.units + @rebates.units
+    == @invoices.sum(billed => billed.total.units) + volume.cents_in(@volume_rebate)
+  claim @total.units
+    == @runway.units
+      + @passengers.units
+      + @bags.units
+      + @parking.units
+      + @rebates.units
+      + volume.cents_in(@volume_rebate)
   claim @rebates <= 0 and @total >= 0
 
 pub Statement is Json
@@ -62,7 +71,10 @@ pub spec fn are_by_airline(statements: [Statement]) -> Bool {
 }
 
 // Fails with `money.TooLarge` if a sum doesn't fit.
-internal fn by_airline(take invoices: List<Invoice>) -> List<Statement> {
+internal fn by_airline(
+  take invoices: List<Invoice>,
+  offered: VolumeTerms? = none,
+) -> List<Statement> {
   proved require every billed in invoices { billed.departure.runway_time is not none }
 
   claim if succeeds {
@@ -73,7 +85,12 @@ internal fn by_airline(take invoices: List<Invoice>) -> List<Statement> {
     billed => (billed.heading.airline[..], takeoff(billed), billed.heading.reference[..])
   )
 
-  gather(invoices)
+  var statements = gather(invoices)
+  if offered is some(terms) {
+    for edit statement in statements { statement.grant_volume_rebate(terms) }
+  }
+
+  statements
 }
 
 fn gather(take sorted: List<Invoice>) -> List<Statement> {
@@ -118,6 +135,7 @@ fn Statement.new(airline: AirlineCode) -> Statement {
     bags: 0,
     parking: 0,
     rebates: 0,
+    volume_rebate: none,
     total: 0,
     invoices: [],
   }
@@ -147,6 +165,12 @@ fn Statement.add(edit self, take billed: Invoice) {
   @rebates = rebates
   @total = total
   @invoices.push(billed)
+}
+
+fn Statement.grant_volume_rebate(edit self, terms: VolumeTerms) {
+  rebate = volume.earned_by(@invoices, terms) else return
+  @total += rebate.amount
+  @volume_rebate = rebate
 }
 
 fn plus_both(sum: Euro, first: Euro, second: Euro) -> Euro {
