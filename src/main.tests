@@ -5,8 +5,8 @@ import ./invoice { Invoice }
 import ./money
 import ./runs { Run }
 import ./samples {
-  invoice_json, invoice_text, run_text, sample_tariff, sample_visit, second_visit, tariff_json,
-  visit_json, visits_json,
+  busy_visits, invoice_json, invoice_text, run_text, sample_tariff, sample_visit, second_visit,
+  tariff_json, visit_json, visits_json,
 }
 import ./billing
 
@@ -473,5 +473,55 @@ test "a visit that's billed outside a run earns no volume rebate" with scenarios
     offer_volume_rebate(`{"after_visits": 0, "per_visit": 150.00}`)
     expect run_command("tariff.json visit.json") == CommandResult { stdout: invoice_text }
     expect run_command("--json tariff.json visit.json") == CommandResult { stdout: invoice_json }
+  })
+}
+
+fn run_with_volume_rebate(after_visits: Int, per_visit: Str, options: Str = "--run") -> Text {
+  offer_volume_rebate("\{\"after_visits\": {after_visits}, \"per_visit\": {per_visit}}")
+  outcome = run_list(json.encode(busy_visits()), options)
+  expect outcome.exit_code == 0
+  outcome.stdout
+}
+
+test "a volume rebate is printed with its basis, between Rebates and Total" with scenarios {
+  with_tool(() => {
+    limit = "with 2 limited to the runway charges left (682.66 in all)"
+    (after_visits, per_visit, rebate, total, run_total) = each(
+      (1, "150.00", "2 visits x 150.00 -300.00", "6,428.02", "9,696.46"),
+      (2, "150.00", "1 visit x 150.00 -150.00", "6,578.02", "9,846.46"),
+      (1, "0.00", "2 visits x 0.00 0.00", "6,728.02", "9,996.46"),
+      (1, "1000", "2 visits x 1,000.00, {limit} -682.66", "6,045.36", "9,313.80"),
+    )
+    printed = run_with_volume_rebate(after_visits, per_visit)
+    rows = printed.lines().map(line => line.words().list().join(" ")).join("\n")
+    expect rows.contains("\nRebates -3,087.30\nVolume rebate {rebate}\nTotal {total}\n")
+    expect rows.count("Volume rebate") == 1
+    expect rows.ends_with("Run total EUR {run_total}")
+  })
+}
+
+test "a statement that earns no volume rebate is the same to the byte" with scenarios {
+  with_tool(() => {
+    options = each("--run", "--json --run")
+    without = run_list(json.encode(busy_visits()), options).stdout
+    expect run_with_volume_rebate(3, "150.00", options) == without
+
+    (through_hv, some(_)) = without.cut_text("KL") else panic("KL's statement follows HV's")
+    expect run_with_volume_rebate(1, "150.00", options).starts_with(through_hv)
+  })
+}
+
+test "a volume rebate in JSON reads back, but not once its basis has been changed" with scenarios {
+  with_tool(() => {
+    printed = run_with_volume_rebate(1, "150.00", "--json --run")
+    expect printed.words()
+      .list()
+      .join("")
+      .contains(
+        `"rebates":-3087.30,"volume_rebate":{"visits":2,"per_visit":150.00,`
+          + `"limited_visits":0,"limited_to":0.00,"amount":-300.00},"total":6428.02,`
+      )
+    expect turnaround.run_to_json(json.decode_strict<Run>(printed)) == printed
+    expect json.try_decode<Run>(printed.replace("150.00", "151.00")) is none
   })
 }

@@ -9,6 +9,7 @@ import ./noise { Rating }
 import ./runs { Run }
 import ./statements { Statement }
 import ./tracing { UnmatchedBag }
+import ./volume { VolumeRebate }
 
 pub fn to_json(bill: Invoice) -> Text { json.pretty(json.encode(bill)) + "\n" }
 
@@ -60,8 +61,20 @@ fn summarize(statement: Statement) -> Text {
   rows.push(["Bags", "", "", euros(statement.bags)])
   rows.push(["Parking", "", "", euros(statement.parking)])
   rows.push(["Rebates", "", "", euros(statement.rebates)])
+  if statement.volume_rebate is some(rebate) {
+    rows.push(["Volume rebate", "", explain_volume(rebate), euros(rebate.amount)])
+  }
+
   rows.push(["Total", "", "", euros(statement.total)])
   unicode.format_table(rows, [:left, :left, :left, :right])
+}
+
+fn explain_volume(rebate: VolumeRebate) -> Text {
+  offer = "{rebate.visits.with_noun("visit", "visits")} x {euros(rebate.per_visit)}"
+  if rebate.limited_visits == 0 { return offer }
+
+  limited = rebate.limited_visits.with_commas()
+  "{offer}, with {limited} limited to the runway charges left ({euros(rebate.limited_to)} in all)"
 }
 
 fn list_unmatched(bags: [UnmatchedBag]) -> Text {

@@ -16,7 +16,7 @@ import time
 import airport/turnaround {
   Aircraft, Contradiction, Fault, Flight, FlightRates, Invoice, NoiseClass, NoiseFigures,
   NoisePoint, NoiseTariff, ParkingRates, PassengerCounts, Refused, RouteRebate, RouteRebates, Run,
-  Scan, Stay, Tariff, TooLarge, UnmatchedBag, Visit,
+  Scan, Stay, Tariff, TooLarge, UnmatchedBag, Visit, VolumeRebate, VolumeTerms,
 }
 
 const tariff_json: Str = embed "tariff.json"
@@ -134,6 +134,15 @@ test "a run is billed as the command bills it, and all of it can be read" {
     == [778.39, 2464.15, 7.25, 25.90, -1029.10, 2246.59]
   expect kl.rows().map(row => "{row.reference} {row.registration} {row.takeoff_day} {row.total}")
     == ["2027-000412 PH-BXA 2027-04-06 2246.59"]
+}
+
+test "a volume rebate's terms can be set in code, and what it came to read" {
+  terms = VolumeTerms { after_visits: 0, per_visit: 8 }
+  run = turnaround.bill_run(Tariff { ..small_tariff(), volume_rebate: terms }, [small_visit()])
+  rebate: VolumeRebate = run.statements[0].volume_rebate else panic("the visit earns it")
+  expect rebate.visits == 1 and rebate.per_visit == 8 and rebate.amount == -8
+  expect run.total == 103 - 8
+  expect turnaround.bill_run(small_tariff(), [small_visit()]).statements[0].volume_rebate is none
 }
 
 test "a refused run lists the visits at fault" {
