@@ -1,11 +1,12 @@
-// Compares a run with a slow, plain model of the rules for bags across visits. Tags and times are
-// few, so that ties, shared tags and gaps of exactly the window are common.
+// Compares a run with a slow, plain model of the rules for bags and rebates across visits. Tags and
+// times are few, so that ties, shared tags and gaps of exactly the window are common.
 import random
 import ./billing
 import ./invoice { Invoice, Section }
+import ./money { Euro }
 import ./runs { Run }
 import ./samples { sample_tariff, sample_visit }
-import ./tariff { RouteRebate, Tariff }
+import ./tariff { RouteRebate, Tariff, VolumeTerms }
 import ./visit { Routing, Scan, Stay, Visit }
 
 type Tag = Int where 0 <= it <= 3
@@ -190,4 +191,58 @@ test "a visit that shares no tag gets the invoice that it gets alone" (month: Mo
 
   prices = month.to_tariff()
   expect only_invoice(runs.bill(prices, visits), visits[0]) == billing.bill(prices, visits[0])
+}
+
+type Threshold = Int where 0 <= it <= 3
+type Hundreds = Int where 0 <= it <= 9
+
+// Every other call leaves for Riga. KL's new route takes all of the rest's take-off charges.
+fn Month.runway_cents_left(self, call: Int) -> Int {
+  if @calls[call].carrier == 0 and call % 2 == 1 { 34_133 } else { 77_839 }
+}
+
+fn Month.takeoff(self, call: Int) -> (Int, Text) {
+  (@calls[call].lands + 1 + @calls[call].lingers, reference(call))
+}
+
+fn Month.earlier_visits(self, call: Int) -> Int {
+  var earlier = 0
+  for at, other in @calls {
+    if other.carrier == @calls[call].carrier and @takeoff(at) < @takeoff(call) { earlier += 1 }
+  }
+
+  earlier
+}
+
+test "each airline's volume rebate agrees with a plain model" (
+  month: Month,
+  after_visits: Threshold,
+  hundreds: Hundreds,
+) {
+  var visits = month.to_visits()
+  for at in 0..visits.size by 2 { visits[at].departure.airport = "RIX" }
+
+  terms = VolumeTerms { after_visits, per_visit: Euro(hundreds * 100) }
+  without = runs.bill(month.to_tariff(), visits)
+  run = runs.bill(Tariff { ..month.to_tariff(), volume_rebate: terms }, visits)
+  expect run.statements.size == without.statements.size
+  for place, statement in run.statements {
+    var earned = List<Int>()
+    for at, records in visits {
+      if records.airline == statement.airline and month.earlier_visits(at) >= after_visits {
+        earned.push(min(hundreds * 10_000, month.runway_cents_left(at)))
+      }
+    }
+
+    before = without.statements[place]
+    expect statement.invoices == before.invoices
+    expect statement.total.units == before.total.units - earned.sum()
+    if earned.is_empty() {
+      expect statement == before
+    } else {
+      expect statement.volume_rebate?.visits == earned.size
+      expect statement.volume_rebate?.limited_visits
+        == earned.count(cents => cents < hundreds * 10_000)
+    }
+  }
 }

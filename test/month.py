@@ -31,10 +31,10 @@ def visit(n, later, registration, inbound, outbound):
     return json.dumps(records)
 
 
-def bill(nth_visit, *options):
+def bill(nth_visit, *options, tariff=examples / "tariff.json"):
     order = random.Random(1).sample(range(VISITS), VISITS)
     Path("visits.json").write_text("[" + ",".join(map(nth_visit, order)) + "]")
-    command = [os.environ["PROGRAM"], *options, "--run", examples / "tariff.json", "visits.json"]
+    command = [os.environ["PROGRAM"], *options, "--run", tariff, "visits.json"]
     return subprocess.run(command, capture_output=True, text=True, timeout=60)
 
 
@@ -48,6 +48,13 @@ run = json.loads(outcome.stdout, parse_float=Decimal)
 assert run["total"] == VISITS * (WITHOUT_BAGS + SCANS_PER_FLIGHT * TRANSFER)
 assert [len(statement["invoices"]) for statement in run["statements"]] == [VISITS // 10] * 10
 assert [bag["reference"] for bag in run["unmatched_bags"]] == ["000000"] * SCANS_PER_FLIGHT
+
+# Each of the ten airlines has 2,000 visits, and earns a volume rebate on all but 100 of them.
+terms = '"volume_rebate": {"after_visits": 100, "per_visit": 150.00},'
+Path("busy.json").write_text((examples / "tariff.json").read_text().replace("{", "{" + terms, 1))
+outcome = bill(lambda n: visit(n, 0, f"PH-{n}", [], []), tariff="busy.json")
+assert outcome.stdout.count(" 1,900 visits x 150.00 ") == 10
+assert outcome.stdout.endswith(f" {VISITS * WITHOUT_BAGS - 10 * 1900 * 150:,}\n")
 
 # Comparing every pair would be slow in these two. First, the same bags are on every flight.
 outcome = bill(lambda n: visit(n, 0, f"PH-{n}", load(0), load(0)))
