@@ -9,6 +9,7 @@ import ./statements { Statement }
 import ./tariff { Tariff }
 import ./tracing { UnmatchedBag }
 import ./visit { Visit }
+import ./volume
 
 pub type Run {
   pub readonly statements: List<Statement>,         // by airline
@@ -67,6 +68,21 @@ fn bill_sorted(prices: Tariff, visits: [Visit]) -> Run {
     )
       and statements.are_by_airline(result.statements)
       and result.unmatched_bags == found.unmatched
+  }
+
+  claim if succeeds {
+    every statement in result.statements {
+      volume.is_due(statement.volume_rebate, statement.invoices, prices.volume_rebate)
+    }
+  }
+
+  // An airline with too few visits of its own pays just its invoices, however busy the others are.
+  claim if succeeds and prices.volume_rebate is some(terms) {
+    every statement in result.statements {
+      if statement.invoices.size <= terms.after_visits {
+        statement.total.units == statement.invoices.sum(billed => billed.total.units)
+      }
+    }
   }
 
   traced = tracing.trace(visits, prices.bag_window_minutes)

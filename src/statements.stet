@@ -54,6 +54,8 @@ pub type Statement {
       + @rebates.units
       + volume.cents_in(@volume_rebate)
   claim @rebates <= 0 and @total >= 0
+  // A volume rebate never eats into other charges, or gives back what a new route already has.
+  claim -volume.cents_in(@volume_rebate) <= @invoices.sum(billed => volume.cents_left(billed))
 
 pub Statement is Json
 
@@ -81,6 +83,12 @@ internal fn by_airline(
     is_permutation(all_invoices(result), old invoices) and are_by_airline(result)
   }
 
+  claim if succeeds {
+    every statement in result {
+      volume.is_due(statement.volume_rebate, statement.invoices, offered)
+    }
+  }
+
   invoices.sort_by(
     billed => (billed.heading.airline[..], takeoff(billed), billed.heading.reference[..])
   )
@@ -101,6 +109,10 @@ fn gather(take sorted: List<Invoice>) -> List<Statement> {
 
   claim if succeeds {
     identical(all_invoices(result), old sorted) and are_by_airline(result)
+  }
+
+  claim if succeeds {
+    every statement in result { statement.volume_rebate is none }
   }
 
   var statements = List<Statement>()
@@ -168,6 +180,14 @@ fn Statement.add(edit self, take billed: Invoice) {
 }
 
 fn Statement.grant_volume_rebate(edit self, terms: VolumeTerms) {
+  proved require @volume_rebate is none
+
+  claim @airline == old @airline and identical(@invoices, old @invoices)
+  claim if succeeds { volume.is_due(@volume_rebate, @invoices, terms) }
+
+  prove @invoices.sum(billed => volume.cents_left(billed))
+    <= @invoices.sum(billed => billed.total.units)
+
   rebate = volume.earned_by(@invoices, terms) else return
   @total += rebate.amount
   @volume_rebate = rebate

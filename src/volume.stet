@@ -15,7 +15,7 @@ pub type VolumeRebate {
 }
   claim @visits >= max(@limited_visits, 1)
   claim -@amount.units == (@visits - @limited_visits) * @per_visit.units + @limited_to.units
-  claim @amount <= 0
+  claim 0 <= -@amount.units <= @visits * @per_visit.units
 
 pub VolumeRebate is Json
 
@@ -23,8 +23,31 @@ pub spec fn cents_in(rebate: VolumeRebate?) -> Int {
   if rebate is some(given) { given.amount.units } else { 0 }
 }
 
+// What new-route rebates have left of a visit's runway charges.
+pub spec fn cents_left(billed: Invoice) -> Int {
+  billed.arrival.runway.total.units + billed.departure.runway.total.units
+}
+
+// True if this is the rebate that an airline with these invoices should get.
+pub spec fn is_due(rebate: VolumeRebate?, invoices: [Invoice], offered: VolumeTerms?) -> Bool {
+  terms = offered else return rebate is none
+  if invoices.size <= terms.after_visits { return rebate is none }
+
+  later = invoices[terms.after_visits..]
+  rebate is some(given)
+    and given.visits == later.size
+    and given.per_visit == terms.per_visit
+    and given.limited_visits == later.count(billed => cents_left(billed) < terms.per_visit.units)
+    and -given.amount.units == later.sum(billed => min(terms.per_visit.units, cents_left(billed)))
+}
+
 // `invoices` are one airline's, in the order of its rows.
 internal fn earned_by(invoices: [Invoice], terms: VolumeTerms) -> VolumeRebate? {
+  claim if succeeds { is_due(result, invoices, terms) }
+  claim if succeeds {
+    -cents_in(result) <= invoices.sum(billed => cents_left(billed))
+  }
+
   VolumeTerms { after_visits, per_visit } = terms
   if invoices.size <= after_visits { return none }
 
