@@ -226,6 +226,15 @@ pub fn bill_with_bags(prices: Tariff, records: Visit, handled: BagCounts) -> Inv
   Invoice(heading, arrival, departure, parking.charges(records.stands, tonnes, prices.parking))
 }
 
+pub proof fn volume_rebate_changes_no_invoice(prices: Tariff, records: Visit, handled: BagCounts) {
+  require is_consistent(prices, records)
+
+  claim if bill_with_bags(prices, records, handled) returns offered
+      and bill_with_bags(Tariff { ..prices, volume_rebate: none }, records, handled) returns plain {
+    offered == plain
+  }
+}
+
 // What the arrival and the departure have in common.
 data Terms {
   airline: AirlineCode,

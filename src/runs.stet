@@ -67,6 +67,7 @@ fn bill_sorted(prices: Tariff, visits: [Visit]) -> Run {
       bill_each(prices, visits, found.counts),
     )
       and statements.are_by_airline(result.statements)
+      and statements.are_by_takeoff(statements.all_invoices(result.statements))
       and result.unmatched_bags == found.unmatched
   }
 

@@ -72,6 +72,19 @@ pub spec fn are_by_airline(statements: [Statement]) -> Bool {
     }
 }
 
+// True if an airline's invoices are by take-off, and then by reference.
+pub spec fn are_by_takeoff(invoices: [Invoice]) -> Bool {
+  every later in 1..invoices.size {
+    (first, second) = (invoices[later - 1], invoices[later])
+    if first.heading.airline == second.heading.airline {
+      first.departure.runway_time is some(early)
+        and second.departure.runway_time is some(late)
+        and (early < late
+          or (early == late and first.heading.reference <= second.heading.reference))
+    }
+  }
+}
+
 // Fails with `money.TooLarge` if a sum doesn't fit.
 internal fn by_airline(
   take invoices: List<Invoice>,
@@ -88,6 +101,8 @@ internal fn by_airline(
       volume.is_due(statement.volume_rebate, statement.invoices, offered)
     }
   }
+
+  claim if succeeds { are_by_takeoff(all_invoices(result)) }
 
   invoices.sort_by(
     billed => (billed.heading.airline[..], takeoff(billed), billed.heading.reference[..])
