@@ -9,7 +9,7 @@ A library that bills an airline for one visit to a Dutch airport, and a small co
     tmp/main --json examples/tariff.json examples/visit.json
     tmp/main --run examples/tariff.json examples/visits.json
 
-They print [examples/invoice.txt](examples/invoice.txt), [examples/invoice.json](examples/invoice.json) and [examples/run.txt](examples/run.txt). A run takes `--json` too. The example [tariff](examples/tariff.json), whose prices are made up, and [visit](examples/visit.json) show every field but the tariff's `bag_window_minutes`, and `max_taxi_minutes`, which goes in its `parking`. You may leave out those two, `minimum_tonnes`, `minimum_charge`, `new_routes` and the aircraft's `noise`. An unknown field is refused.
+They print [examples/invoice.txt](examples/invoice.txt), [examples/invoice.json](examples/invoice.json) and [examples/run.txt](examples/run.txt). A run takes `--json` too. The example [tariff](examples/tariff.json), whose prices are made up, and [visit](examples/visit.json) show every field but the tariff's `bag_window_minutes` and `volume_rebate`, and `max_taxi_minutes`, which goes in its `parking`. You may leave out those three, `minimum_tonnes`, `minimum_charge`, `new_routes` and the aircraft's `noise`. An unknown field is refused.
 
 The command exits with 1 if it refuses the tariff or the records, 2 for a wrong command line or a file that it can't read, and 3 if the invoice or the run couldn't be written.
 
@@ -30,7 +30,7 @@ pub fn invoice_for(tariff_json: Str, visit_json: Str) -> Text {
 
 A `Tariff` and a `Visit` are plain records, which you can also build in code. `bill` returns an `Invoice` (src/invoice.stet), or fails with a `Contradiction` or `TooLarge`. Each of its flights has a `runway_time`, when it landed or took off. That's none only in an invoice that's read from older JSON without it.
 
-`bill_run` takes a `Tariff` and a list of visits, and returns a `Run` (src/runs.stet) for `run_to_text` or `run_to_json`. Its fields are those of the JSON below, and each statement has `rows()`. It fails with `Refused`, whose `faults` each have a `place`, a `reference` and a `reason`, or with `TooLarge` if no visit is at fault but an amount doesn't fit.
+`bill_run` takes a `Tariff` and a list of visits, and returns a `Run` (src/runs.stet) for `run_to_text` or `run_to_json`. Its fields are those of the JSON below, and each statement has `rows()`. It fails with `Refused`, whose `faults` each have a `place`, a `reference` and a `reason`, or with `TooLarge` if no visit is at fault but an amount doesn't fit. A tariff's `volume_rebate` is a `VolumeTerms` and a statement's is a `VolumeRebate`, or none.
 
 ## How a visit is priced
 
@@ -64,15 +64,30 @@ This has two limits:
 - **A run knows nothing of other runs.** A bag whose flights fall in two runs can be billed in both, or be unmatched in the first. A visit that's handed in to two runs is billed twice.
 - **A tag that's reused within the window is taken for one bag,** and so is billed once, unless the reuse is a landing that follows a take-off.
 
-Each airline gets a statement, in order of its code. It has a row for each visit, by take-off and then reference, then its sums before rebates, its rebates, its total and its invoices. The run ends with the unmatched bags, by reference and then tag, and its total. Codes and references sort by character code.
+Each airline gets a statement, in order of its code. It has a row for each visit, by take-off and then reference, then its sums before rebates, its invoices' rebates, any volume rebate, its total and its invoices. The run ends with the unmatched bags, by reference and then tag, and its total. Codes and references sort by character code.
 
-The JSON has `statements`, `unmatched_bags` and `total`. A statement has `airline`, `runway`, `passengers`, `bags`, `parking`, `rebates` (negative or zero), `total` and `invoices`. An unmatched bag has `reference` and `tag`.
+The JSON has `statements`, `unmatched_bags` and `total`. A statement has `airline`, `runway`, `passengers`, `bags`, `parking`, `rebates` (negative or zero), any `volume_rebate`, `total` and `invoices`. An unmatched bag has `reference` and `tag`.
 
 The whole run is refused if a visit would be refused alone, if two have exactly the same reference, or if one aircraft is on two at once, each landing before the other takes off. Registrations match whatever their hyphens, spaces and case of A to Z. Each visit at fault gets one line on standard error, in the list's order. Invalid JSON or an invalid value stops at the first error, whose path counts the visits from 0.
 
     turnaround: visit 1 (2027-000412): visit 4 has the same reference
     turnaround: visit 3 (2027-000414): no stand is recorded
     turnaround: visit 4 (2027-000412): visit 1 has the same reference
+
+## The volume rebate
+
+The tariff may give one, with the same terms for every airline. Both fields are needed: a whole number from 0, and a price.
+
+    "volume_rebate": { "after_visits": 100, "per_visit": 150.00 }
+
+In a run, each airline's visits are counted in the order of its rows. The first `after_visits` earn nothing, and each later one earns `per_visit` off its runway charges. **The count starts afresh in each run,** so a month that's split over two runs can earn less. A visit that's billed outside a run earns none.
+
+**A visit gets no more than new-route rebates have left of its own runway charges,** for its landing and take-off together. The rest is lost, and the basis then says so:
+
+    Volume rebate  2 visits x 150.00                                                               -300.00
+    Volume rebate  3 visits x 400.00, with 2 limited to the runway charges left (682.66 in all)  -1,082.66
+
+The rebate comes off the statement's total and the run's, and changes no invoice, row or other sum. A statement has one only if a visit earned it, even if it comes to 0.00. In the JSON it has `visits` (how many earned it), `per_visit`, `limited_visits` (how many of those got less), `limited_to` (what those got together) and `amount` (negative or zero).
 
 ## Clerical slips that are refused
 
@@ -110,16 +125,18 @@ Proved of every run that `bill_run` returns:
 - Its bags are those that the rules above give, and each invoice's bag lines count them as those rules say. No bag is billed twice, and every bag that leaves is billed exactly once. Only a transfer that never leaves is billed to nobody.
 - Apart from which bags it counts, each invoice has all that's proved of `bill`'s.
 - A visit that shares no tag with another gets the invoice that it gets alone.
-- Each visit is on just its own airline's statement, once. Each airline has one statement, in order of its code.
-- Each of a statement's sums is that of its invoices, together they make its total, and the totals make the run's.
+- Each visit is on just its own airline's statement, once. Each airline has one statement, in order of its code, with its invoices by take-off and then reference.
+- Each of a statement's five sums is that of its invoices. Its total is those sums less its volume rebate, and also its invoices less that rebate. The totals make the run's.
+- Each statement has just the volume rebate that the rules above give. Its amount follows from its basis, and never exceeds what new-route rebates have left of the runway charges.
+- The volume rebate's terms change no invoice, and an airline with no more than `after_visits` visits pays just the sum of its invoices, however busy the others are.
 - If the same visits are billed in two orders, the two runs are the same.
 
-It's also proved that a run is `Refused` exactly when a visit is at fault, and that each such visit is listed once, in order, with its place and reference. These are only tested: which spellings of a registration match, which reason a visit gets, the rows and their order, the list of unmatched bags, and that a run with no visit at fault is billed, without a crash, unless an amount is too large.
+It's also proved that a run is `Refused` exactly when a visit is at fault, and that each such visit is listed once, in order, with its place and reference. These are only tested: which spellings of a registration match, which reason a visit gets, making the rows from the invoices, the list of unmatched bags, and that a run with no visit at fault is billed, without a crash, unless an amount is too large.
 
 The proofs take the records as they're given. A bag with two tags is two bags, and a missing stay or a wrong figure isn't noticed if it's within the limits.
 
 They start at a `Tariff` and each `Visit`, and stop at an `Invoice` or a `Run`. The rest is only tested:
-- **Printing.** On generated visits, each printed amount is worked out again from the basis beside it, each printed fact is compared with a separate model, and the JSON is read back. The example's two invoices and its printed run are compared whole.
+- **Printing.** On generated visits, each printed amount is worked out again from the basis beside it, each printed fact is compared with a separate model, and the JSON is read back. The example's two invoices and its printed run are compared whole. A volume rebate's line is tested by examples.
 - **Dutch time,** against the calendar: each change of the clocks from 1996 to 2100, and midnight on generated days.
 - **Reading and the command,** by examples, on a visit with a million scans under a tariff with 200,000 rebates, and on runs of 20,000 visits with 300 scans each.
 - **Using the library from another project,** by examples.
