@@ -174,6 +174,8 @@ fn find_clashes(visits: [Visit]) -> List<Size?> {
   by_start.sort_by(presence => (presence.start(), presence.takeoff))
   proof permutation_has_same_items(presences, by_start)
   others = sweep(by_start)
+
+  // These steps carry what the sweep found among the sorted presences back to the visits.
   prove every a in 0..visits.size {
     every b in 0..visits.size {
       presences[a].clashes(presences[b]) == share_aircraft(visits[a], visits[b])
