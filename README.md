@@ -60,9 +60,10 @@ A run bills a JSON list of visits, which may be in any order, or empty. 20,000 v
 - Only its last flight pays: `transfer_bag` if it transfers, and otherwise that flight's `local_bag`. Rebates apply to what the flight then pays. A transferring bag whose last flight is an arrival is billed to nobody, and listed as unmatched.
 - An arrival shows its transferring bags as it does alone. Any other bags that a flight doesn't pay for get a line of 0.00, such as "2 billed to a later flight".
 
-This has two limits:
+This has three limits:
 - **A run knows nothing of other runs.** A bag whose flights fall in two runs can be billed in both, or be unmatched in the first. A visit that's handed in to two runs is billed twice.
 - **A tag that's reused within the window is taken for one bag,** and so is billed once, unless the reuse is a landing that follows a take-off.
+- **One bag can be taken for two,** and so be billed twice, if its flights are on different visits and more than the window apart, or if it takes off and lands here again.
 
 Each airline gets a statement, in order of its code. It has a row for each visit, by take-off and then reference, then its sums before rebates, its invoices' rebates, any volume rebate, its total and its invoices. The run ends with the unmatched bags, by reference and then tag, and its total. Codes and references sort by character code.
 
@@ -103,39 +104,45 @@ A slip within these limits still isn't noticed, such as a short first stay that'
 ## What's proved, and what's tested
 
 Proved of every invoice that `bill` returns:
-- No bag is billed twice on it, however often it was scanned, and every departing bag is billed. An arriving bag that was scanned as a transfer and doesn't leave on this aircraft isn't billed at all.
+- No bag is billed twice on it, however often it was scanned, and every departing bag is billed. A bag that arrives marked as a transfer, and doesn't leave on this aircraft, isn't billed on it.
 - Parking follows the rule above, so an aircraft that's towed pays the same as one that stood still for as long.
-- The parking clock starts within the longest taxi of the landing, and stops within it of the take-off.
-- The noise class is the default if there are no figures, and otherwise the quietest that they qualify for. Both runway charges follow the rules above for that class.
+- The parking clock starts at most `max_taxi_minutes` after the landing, and stops at most that long before the take-off.
+- The noise class is the default if there are no figures, and otherwise the quietest that they qualify for. The landing and the take-off are each priced by the rules above for weight, noise and the minimum.
 - Each flight's local and transferring passengers are billed at that flight's rates.
-- Each flight gets just the rebates for its airline, airport and day, in the tariff's order, each on its own kind of charge and in full as far as that charge goes. Parking gets none. Which Dutch day a time falls on is only tested.
+- Each flight gets just the rebates for its airline, airport and day, in the tariff's order. Each comes off its own kind of charge, in full or until nothing is left of that charge. Parking gets none. Which Dutch day a time falls on is only tested.
 - No flight gets two rebates of one name on the same kind of charge.
 - Rebates, alone or together, never exceed the charges that they apply to, and the total is never negative. An airline that no rebate names pays in full.
 - The heading and every basis hold the records' facts and the tariff's rates. That includes each flight's runway time, the noise margin, the minutes parked, the count of onward bags, and what earlier rebates have left for a rebate.
 - Each line's amount follows from the numbers in its basis, and each total is the sum of its lines.
 
 Also proved:
-- Outside a run, a bag that comes in on one aircraft and leaves on another is billed once over the two visits, provided that an inbound scan marks it as a transfer and that it isn't also scanned for the first aircraft's departure. Otherwise both visits bill it.
+- Outside a run, a bag that changes aircraft is billed once if an inbound scan marks it as a transfer and it isn't scanned for the first aircraft's departure. Otherwise both visits bill it.
 - `bill` reports a contradiction exactly when the take-off isn't after the landing, there's no stand, a taxi is too long, or a stay runs backward, is listed twice, overlaps another or lies outside the visit. Which of these it names, and the minutes that it gives for a taxi, are only tested.
-- It bills every other visit, unless the charges before any discount or rebate come to more than 92 quadrillion euros.
-- It can't crash, as long as its built-in rule for Dutch time can be read, which is tested.
-- The check for a rebate that's listed twice refuses exactly the lists that break the limit above.
+- `bill` gives an invoice for every other visit, unless the charges before any discount or rebate come to more than 92 quadrillion euros.
+- `bill` can't crash, as long as its built-in rule for Dutch time can be read, which is tested.
+- The check for a rebate that's listed twice refuses a tariff exactly when two rebates have the same name, airline, airport and kind of charge, and share a day.
 
 Proved of every run that `bill_run` returns:
-- Its bags are those that the rules above give, and each invoice's bag lines count them as those rules say. No bag is billed twice, and every bag that leaves is billed exactly once. Only a transfer that never leaves is billed to nobody.
-- Apart from which bags it counts, each invoice has all that's proved of `bill`'s.
+- Bags are told apart, and counted on each invoice, by the rules under "Billing a run". Each is billed exactly once, except that a transfer that never leaves is billed to nobody. A real bag can still be billed twice, or not at all, because of the three limits given there.
+- Apart from the rules for bags, all that's proved above of an invoice holds for each invoice in the run.
 - A visit that shares no tag with another gets the invoice that it gets alone.
 - Each visit is on just its own airline's statement, once. Each airline has one statement, in order of its code, with its invoices by take-off and then reference.
-- Each of a statement's five sums is that of its invoices. Its total is those sums less its volume rebate, and also its invoices less that rebate. The totals make the run's.
+- Each of a statement's five sums is that of its invoices. Its total is the sum of its invoices less its volume rebate, and agrees with those five sums. The run's total is the sum of the statements' totals.
 - Each statement has just the volume rebate that the rules above give. Its amount follows from its basis, and never exceeds what new-route rebates have left of the runway charges.
 - The volume rebate's terms change no invoice, and an airline with no more than `after_visits` visits pays just the sum of its invoices, however busy the others are.
 - If the same visits are billed in two orders, the two runs are the same.
 
-It's also proved that a run is `Refused` exactly when a visit is at fault, and that each such visit is listed once, in order, with its place and reference. These are only tested: which spellings of a registration match, which reason a visit gets, making the rows from the invoices, the list of unmatched bags, and that a run with no visit at fault is billed, without a crash, unless an amount is too large.
+It's also proved that a run with a visit at fault is never billed. The check behind that finds just the visits at fault, and lists each once, in order, with its place and reference.
 
-The proofs take the records as they're given. A bag with two tags is two bags, and a missing stay or a wrong figure isn't noticed if it's within the limits.
+For a run, these are only tested:
+- `bill_run` doesn't crash, and bills a run with no visit at fault unless an amount is too large.
+- A refusal passes on that list of visits, with the right reason for each.
+- Registrations match whatever their hyphens, spaces and case.
+- A statement's rows match its invoices, and the list of unmatched bags is right.
 
-They start at a `Tariff` and each `Visit`, and stop at an `Invoice` or a `Run`. The rest is only tested:
+Every proof takes the records as they're given. A bag with two tags is two bags, and a missing stay or a wrong figure isn't noticed if it's within the limits.
+
+The proofs start at a `Tariff` and each `Visit`, and stop at an `Invoice` or a `Run`. The rest is only tested:
 - **Printing.** On generated visits, each printed amount is worked out again from the basis beside it, each printed fact is compared with a separate model, and the JSON is read back. The example's two invoices and its printed run are compared whole. A volume rebate's line is tested by examples.
 - **Dutch time,** against the calendar: each change of the clocks from 1996 to 2100, and midnight on generated days.
 - **Reading and the command,** by examples, on a visit with a million scans under a tariff with 200,000 rebates, and on runs of 20,000 visits with 300 scans each.
