@@ -1,7 +1,7 @@
 # Notes
 
 ## Open questions
-- What should a visit earn if `per_visit` is more than its runway charges? The ticket gives each later visit `per_visit`, but rule 3 outranks that. So it gets only what new-route rebates have left of its own runway charges, and the rest is lost. At 400.00, the example visit earns 341.33.
+None.
 
 ## Rules that must always hold
 1. A transferring bag is billed once, however often it's scanned.
