@@ -66,8 +66,9 @@ pub spec fn cents_for(basis: Basis) -> Int {
     :passengers(items) | :bags(items) => items.count * items.price.units
     :onward_bags(_) | :later_bags(_) => 0
     :parking(parking) => parking.periods * parking.tonnes * parking.per_tonne.units
+    // A reader of JSON runs this, and can't be built with a negation that it can't show to fit.
     :rebate(rebate) =>
-      -min(cents_offered(rebate.offer, rebate.passengers, rebate.charged), rebate.limit.units)
+      0 - min(cents_offered(rebate.offer, rebate.passengers, rebate.charged), rebate.limit.units)
   }
 }
 
