@@ -2,6 +2,7 @@
 
 pub module
 
+import json
 import ./src/billing
 import ./src/dutch_time
 import ./src/faults
@@ -34,7 +35,11 @@ pub fn bill(prices: Tariff, records: Visit) -> Invoice fails Contradiction | Too
 pub fn to_text(billed: Invoice) -> Text { printing.to_text(billed) }
 
 // The invoice for other programs, with times in UTC.
-pub fn to_json(billed: Invoice) -> Text { printing.to_json(billed) }
+pub fn to_json(billed: Invoice) -> Text {
+  claim json.try_decode<Invoice>(result) == billed
+
+  printing.to_json(billed)
+}
 
 // Bills the visits together, in whatever order they're listed, with a statement for each airline.
 pub fn bill_run(prices: Tariff, take visits: List<Visit>) -> Run fails Refused | TooLarge

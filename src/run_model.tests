@@ -1,9 +1,11 @@
 // Compares a run with a slow, plain model of the rules for bags and rebates across visits. Tags and
 // times are few, so that ties, shared tags and gaps of exactly the window are common.
+import json
 import random
 import ./billing
 import ./invoice { Invoice, Section }
 import ./money { Euro }
+import ./printing
 import ./runs { Run }
 import ./samples { sample_tariff, sample_visit }
 import ./tariff { RouteRebate, Tariff, VolumeTerms }
@@ -245,4 +247,9 @@ test "each airline's volume rebate agrees with a plain model" (
         == earned.count(cents => cents < hundreds * 10_000)
     }
   }
+}
+
+test "the JSON holds the whole run" (month: Month, volume_rebate: VolumeTerms?) {
+  run = runs.bill(Tariff { ..month.to_tariff(), volume_rebate }, month.to_visits())
+  expect json.decode_strict<Run>(printing.run_to_json(run)) == run
 }
