@@ -259,6 +259,24 @@ test "a weight below 600 kg is refused, since it may be in tonnes" with scenario
   })
 }
 
+test "a weight above 700,000 kg is refused, since it may be in grams" with scenarios {
+  with_tool(() => {
+    message = `"aircraft.max_takeoff_kg": must be at most 700000`
+    expect_invalid("visit", "73708", each("700001", "73708000"), message)
+    expect_total(run_edited("visit.json", "73708", "700000"), "8,990.24")
+  })
+}
+
+test "a flight with more than 1,000 passengers is refused" with scenarios {
+  with_tool(() => {
+    limit = "must be at most 1000, local and transfer together"
+    expect_invalid("visit", ": 88", each(": 948", ": 8800"), "\"departure.passengers\": {limit}")
+    expect_total(run_edited("visit.json", ": 88", ": 947"), "16,036.29")
+    expect_invalid("visit", ": 64", ": 904", "\"arrival.passengers\": {limit}")
+    expect_total(run_edited("visit.json", ": 64", ": 903"), "3,507.84")
+  })
+}
+
 test "a tag's short form is refused, so that it can't count as a second bag" with scenarios {
   with_tool(() => {
     message = `"arrival.bag_scans[0].tag": must be the tag's 10 digits`
@@ -402,6 +420,8 @@ test "a run stops at the first invalid value" with scenarios {
   with_tool(() => {
     expect run_list(visits_json.replace("73708", "74"))
       == refusal_with([`invalid visits: "[0].aircraft.max_takeoff_kg": must be at least 600`])
+    expect run_list(visits_json.replace("73708", "73708000"))
+      == refusal_with([`invalid visits: "[0].aircraft.max_takeoff_kg": must be at most 700000`])
     expect run_list(visit_json) == refusal_with(["invalid visits: must be a list"])
     expect run_list("[") == refusal_with(["invalid visits: must be JSON, but ends too soon"])
   })
