@@ -34,6 +34,13 @@ spec fn has_no_rebate_twice(billed: FlightBill) -> Bool {
     and rebates.have_distinct_names(billed.bags)
 }
 
+spec fn is_within_limits(billed: FlightBill) -> Bool {
+  billed.runway.bases() is [:weight(weight), ..]
+    and weight.max_takeoff_kg <= 700_000
+    and billed.passengers.bases() is [:passengers(local), :passengers(transfer)]
+    and local.count + transfer.count <= 1000
+}
+
 spec fn names(billed: FlightBill, flight: Flight) -> Bool {
   billed.number == flight.number
     and billed.airport == flight.airport
@@ -121,6 +128,11 @@ pub fn bill_with_bags(prices: Tariff, records: Visit, handled: BagCounts) -> Inv
       and passengers.are_billed(
         result.departure.passengers, records.departure.passengers, prices.departure,
       )
+  }
+
+  // No airline pays for a heavier or a fuller aircraft than any that flies.
+  claim if succeeds {
+    is_within_limits(result.arrival) and is_within_limits(result.departure)
   }
 
   // Each flight pays for just its own local and transfer bags.
