@@ -96,6 +96,22 @@ test "an earlier invoice still opens, even if its weight would now be refused" {
   expect to_text(earlier).contains("certified 74 kg")
 }
 
+// As the library wrote it before a weight or a passenger count had an upper limit.
+const before_limits: Str = embed "saved/before_limits.json"
+
+test "an earlier invoice or run still opens, even if it's too heavy and too full to be billed now" {
+  earlier = json.decode_strict<Invoice>(before_limits)
+  expect to_json(earlier) == before_limits
+  expect audit(to_text(earlier)) == 94_232_354
+
+  run = json.decode_strict<Run>("""
+    \{ "statements": [\{ "airline": "KL", "runway": 775316.03, "passengers": 188900.95,
+      "bags": 10.00, "parking": 25797.80, "rebates": -47701.24, "total": 942323.54,
+      "invoices": [{before_limits}] }], "unmatched_bags": [], "total": 942323.54 }
+    """)
+  expect run_to_text(run).contains(to_text(earlier))
+}
+
 test "an earlier invoice without runway times still opens, and is printed as it was" {
   without_times = invoice_json.lines().filter(line => not line.contains("runway_time"))
   earlier = json.decode_strict<Invoice>(without_times.join("\n"))
