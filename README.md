@@ -96,7 +96,8 @@ The rebate comes off the statement's total and the run's, and changes no invoice
 |-|-|
 | A missing first or last stay | At most `max_taxi_minutes` may pass from the landing to the earliest on-blocks, and from the latest off-blocks to the take-off. It's a whole number from 0, and 90 if it's left out. Time between stays has no limit, since it's billed as parking. |
 | A rebate listed twice | Two rebates with exactly the same `name`, `airline`, `airport` and `applies_to` can't share a day, whatever they offer and whether or not the visit earns them. |
-| A weight in tonnes | The maximum take-off weight is at least 600 kg. |
+| A weight in tonnes or in grams | The maximum take-off weight is from 600 through 700,000 kg. |
+| Too many passengers | Each flight has at most 1,000, local and transferring together. |
 | A misplaced decimal point | Each noise level and limit is from 50 through 130 EPNdB. |
 
 A slip within these limits still isn't noticed, such as a short first stay that's missing, a weight of 7,370 for 73,708, or a rebate that's listed again with its name spelled differently.

@@ -82,6 +82,7 @@ pub type Decibels = visit.Decibels
 pub type Kilograms = visit.Kilograms
 pub type Flight = visit.Flight
 pub type PassengerCounts = visit.PassengerCounts
+pub type FlightPassengers = visit.FlightPassengers
 pub type Routing = visit.Routing
 pub type Scan = visit.Scan
 pub type BagTag = visit.BagTag

@@ -1,7 +1,7 @@
 import ./samples { sample_tariff, sample_visit, second_visit }
 
-fn reasons(visits: [Visit]) -> List<(Int, Reason)> {
-  find(sample_tariff(), visits).map(fault => (Int(fault.place), fault.reason))
+fn reasons(visits: [Visit], prices: Tariff = sample_tariff()) -> List<(Int, Reason)> {
+  find(prices, visits).map(fault => (Int(fault.place), fault.reason))
 }
 
 fn registered(registration: Name, later: Duration) -> Visit {
@@ -37,11 +37,13 @@ test "only exactly the same reference is a repeat" {
 
 test "a visit's own fault is named first, and doesn't hide the other of its pair" {
   no_stand = Visit { ..sample_visit(), stands: [] }
-  var crowded = registered("PH-BXA", 2h)
-  crowded.arrival.passengers.local = Int.max_value()
   expect reasons([no_stand, sample_visit()])
     == [(1, :contradiction(:no_stand)), (2, :same_reference(1))]
-  expect reasons([crowded, sample_visit()]) == [(1, :too_large), (2, :same_aircraft(1))]
+
+  var crowded = registered("PH-BXA", 2h), dear = sample_tariff()
+  crowded.arrival.passengers.local = 900
+  dear.arrival.local_passenger = 1_000_000_000_000_000
+  expect reasons([crowded, sample_visit()], dear) == [(1, :too_large), (2, :same_aircraft(1))]
 }
 
 type Digit = Int where 0 <= it <= 9

@@ -20,7 +20,7 @@ pub Basis is Json { tag = :member("type") }
 
 pub type Tonnes = Int where it >= 1
 
-// Wider than a visit's weight, so that invoices from before the 600 kg limit can still be read.
+// Wider than a visit's weight, so that invoices from before its limits can still be read.
 pub type InvoicedKilograms = Int where it >= 1, "must be at least 1"
 
 pub data Weight { max_takeoff_kg: InvoicedKilograms, tonnes: Tonnes, per_tonne: Price }

@@ -272,7 +272,9 @@ test "a flight with more than 1,000 passengers is refused" with scenarios {
     limit = "must be at most 1000, local and transfer together"
     expect_invalid("visit", ": 88", each(": 948", ": 8800"), "\"departure.passengers\": {limit}")
     expect_total(run_edited("visit.json", ": 88", ": 947"), "16,036.29")
-    expect_invalid("visit", ": 64", ": 904", "\"arrival.passengers\": {limit}")
+
+    too_many = each(904, Int.max_value())
+    expect_invalid("visit", ": 64", ": {too_many}", "\"arrival.passengers\": {limit}")
     expect_total(run_edited("visit.json", ": 64", ": 903"), "3,507.84")
   })
 }

@@ -20,8 +20,9 @@ fn is_airport_code(text: Str) -> Bool {
 
 pub type Name = Text where not it.is_blank(), "can't be blank"
 
-// A maximum take-off weight. Anything lighter was probably given in tonnes.
-pub type Kilograms = Int where it >= 600, "must be at least 600"
+// A maximum take-off weight. Anything lighter was probably given in tonnes, or heavier in grams.
+pub type Kilograms = Int
+  where it >= 600, "must be at least 600", it <= 700_000, "must be at most 700000"
 
 // The Dutch clock can't show a later or an earlier time, so the invoice would misstate it.
 pub type Time = Moment
@@ -53,7 +54,7 @@ pub data Flight {
   number: Name,
   airport: AirportCode,  // where an arrival came from, or where a departure goes
   runway_time: Time,
-  passengers: PassengerCounts,
+  passengers: FlightPassengers,
   bag_scans: List<Scan>,
 }
 
@@ -64,6 +65,10 @@ pub type Routing = local | transfer
 pub data PassengerCounts { local: Count, transfer: Count }
 
 pub fn PassengerCounts.total(self) -> i128 { i128(@local) + @transfer }
+
+// PassengerCounts has no limit itself, so that invoices from before this one can still be read.
+pub type FlightPassengers = PassengerCounts
+  where it.local + it.transfer <= 1000, "must be at most 1000, local and transfer together"
 
 // One reading of a tag in the baggage hall. A bag may be read any number of times.
 pub data Scan { tag: BagTag, routing: Routing }
