@@ -406,6 +406,30 @@ test "a refused run gets a line for each visit at fault, and no statements" with
   })
 }
 
+test "a visit that's handed in twice is refused, however its registration is written"
+    with scenarios {
+  with_tool(() => {
+    registration = each(`PH\u2011BXA`, `PH-BXA\t`, `PH-BXA\u00a0`, "ph.bxa")
+    again = visit_json.replace("2027-000412", "2027-000412 ").replace("PH-BXA", registration)
+    expect run_list("[{visit_json}, {again}]") == refusal_with([
+      "visit 1 (2027-000412): the aircraft is on visit 2 at the same time",
+      `visit 2 ("2027-000412 "): the aircraft is on visit 1 at the same time`,
+    ])
+  })
+}
+
+test "a later visit or another aircraft is billed, with its registration as written"
+    with scenarios {
+  with_tool(() => {
+    (later, registration) = each((435m, "PH\u{2011}BXA"), (2h, "PH\u{2011}BXA2"))
+    var second = second_visit(later)
+    second.aircraft.registration = registration
+    outcome = run_list(json.encode([sample_visit(), second]))
+    expect_total(outcome, "5,517.78")
+    expect outcome.stdout.count(registration) == 2  // in its row, and on its invoice
+  })
+}
+
 test "an amount that doesn't fit names its visit, and a sum names none" with scenarios {
   with_tool(() => {
     write_file("tariff.json", tariff_json.replace("3.20", "50000000000000000"))
