@@ -1,4 +1,5 @@
 import ./samples { sample_tariff, sample_visit, second_visit }
+import ./spellings { Spelling, respell }
 
 fn reasons(visits: [Visit], prices: Tariff = sample_tariff()) -> List<(Int, Reason)> {
   find(prices, visits).map(fault => (Int(fault.place), fault.reason))
@@ -49,12 +50,19 @@ test "a visit's own fault is named first, and doesn't hide the other of its pair
 type Digit = Int where 0 <= it <= 9
 
 // Its times may tie or run backward. One without a reference gets its own.
-data Sketch { reference: Digit?, is_other_aircraft: Bool, landing: Digit, takeoff: Digit }
+data Sketch {
+  reference: Digit?,
+  is_other_aircraft: Bool,
+  spelling: Spelling,
+  landing: Digit,
+  takeoff: Digit,
+}
 
 fn Sketch.to_visit(self, at: Int, take records: Visit) -> Visit {
   start = records.arrival.runway_time
   records.reference = "{@reference else (10 + at)}"
-  records.aircraft.registration = if @is_other_aircraft { "PH-HXA" } else { "PH-BXA" }
+  records.aircraft.registration =
+    respell(if @is_other_aircraft { "PH-HXA" } else { "PH-BXA" }, @spelling)
   records.arrival.runway_time = start + @landing * 1m
   records.departure.runway_time = start + @takeoff * 1m
   records.stands.truncate(1)
