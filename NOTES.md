@@ -35,7 +35,6 @@ None.
 - "Billed to a later flight" is a flight's last bag line, and is left out when there are none. Its `type` in the JSON is `later_bags`.
 - A visit with several faults gets the first of these reasons: why it would be refused alone, a repeated reference, its aircraft being on another visit. The last two give the place of one such other visit.
 - A visit that would be refused alone is still compared with the others, by its reference and its runway times as they're given, even if they run backward.
-- Only the plain hyphen and the plain space are ignored in a registration. A statement shows it as it was written.
 - If no visit is at fault, but a sum, or an invoice with the run's bags, is too large to bill, the run is refused with exit 1 and one line that names no visit.
 - A tag is listed as unmatched once for each bag that's unmatched under it. A run with none says so.
 - A visit with no runway charges left still counts toward `after_visits`, or among the visits that earned a volume rebate.

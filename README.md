@@ -69,7 +69,7 @@ Each airline gets a statement, in order of its code. It has a row for each visit
 
 The JSON has `statements`, `unmatched_bags` and `total`. A statement has `airline`, `runway`, `passengers`, `bags`, `parking`, `rebates` (negative or zero), any `volume_rebate`, `total` and `invoices`. An unmatched bag has `reference` and `tag`.
 
-The whole run is refused if a visit would be refused alone, if two have exactly the same reference, or if one aircraft is on two at once, each landing before the other takes off. Registrations match whatever their hyphens, spaces and case of A to Z. Each visit at fault gets one line on standard error, in the list's order. Invalid JSON or an invalid value stops at the first error, whose path counts the visits from 0.
+The whole run is refused if a visit would be refused alone, if two have exactly the same reference, or if one aircraft is on two at once, each landing before the other takes off. Visits are of one aircraft if their registrations match, by the rule under "Clerical slips that are refused". Each visit at fault gets one line on standard error, in the list's order. Invalid JSON or an invalid value stops at the first error, whose path counts the visits from 0.
 
     turnaround: visit 1 (2027-000412): visit 4 has the same reference
     turnaround: visit 3 (2027-000414): no stand is recorded
@@ -99,6 +99,8 @@ The rebate comes off the statement's total and the run's, and changes no invoice
 | A weight in tonnes or in grams | The maximum take-off weight is from 600 through 700,000 kg. |
 | Too many passengers | Each flight has at most 1,000, local and transferring together. |
 | A misplaced decimal point | Each noise level and limit is from 50 through 130 EPNdB. |
+
+Two registrations **match** if they have the same letters A to Z, in either case, and digits 0 to 9, in the same order. Every other character is ignored, so "ph.bxa" matches "PH-BXA". They're still shown as written.
 
 A slip within these limits still isn't noticed, such as a short first stay that's missing, a weight of 7,370 for 73,708, or a rebate that's listed again with its name spelled differently.
 
@@ -138,13 +140,13 @@ It's also proved that a run with a visit at fault is never billed. The check beh
 For a run, these are only tested:
 - `bill_run` doesn't crash, and bills a run with no visit at fault unless an amount is too large.
 - A refusal passes on that list of visits, with the right reason for each.
-- Registrations match whatever their hyphens, spaces and case.
 - A statement's rows match its invoices, and the list of unmatched bags is right.
 
 Every proof takes the records as they're given. A bag with two tags is two bags, and a missing stay or a wrong figure isn't noticed if it's within the limits.
 
 The proofs start at a `Tariff` and each `Visit`, and stop at an `Invoice` or a `Run`. The rest is only tested:
 - **Printing.** On generated visits, each printed amount is worked out again from the basis beside it, each printed fact is compared with a separate model, and the JSON is read back. The example's two invoices and its printed run are compared whole. A volume rebate's line is tested by examples.
+- **Which names match,** on every character of Unicode, and on generated spellings.
 - **Dutch time,** against the calendar: each change of the clocks from 1996 to 2100, and midnight on generated days.
 - **Reading and the command,** by examples, on a visit with a million scans under a tariff with 200,000 rebates, and on runs of 20,000 visits with 300 scans each.
 - **Using the library from another project,** by examples.

@@ -2,7 +2,7 @@
 import ./billing
 import ./money { TooLarge }
 import ./tariff { Tariff }
-import ./visit { Contradiction, Name, Visit }
+import ./visit { Contradiction, Name, NameKey, Visit, name_key }
 
 // A visit's position in the run's list.
 pub type Place = Int where it >= 1
@@ -33,7 +33,7 @@ Fault is Shown {
 
 // Each lands before the other takes off.
 spec fn share_aircraft(a: Visit, b: Visit) -> Bool {
-  plain_registration(a.aircraft.registration) == plain_registration(b.aircraft.registration)
+  name_key(a.aircraft.registration) == name_key(b.aircraft.registration)
     and a.arrival.runway_time < b.departure.runway_time
     and b.arrival.runway_time < a.departure.runway_time
 }
@@ -142,19 +142,15 @@ fn find_namesakes(visits: [Visit]) -> List<Size?> {
 }
 
 // The time that an aircraft spent at the airport, by one visit's records.
-data Presence { visit: Size, aircraft: Text, landing: Moment, takeoff: Moment }
+data Presence { visit: Size, aircraft: NameKey, landing: Moment, takeoff: Moment }
 
 fn Presence.new(at: Size, records: Visit) -> Presence {
   Presence {
     visit: at,
-    aircraft: plain_registration(records.aircraft.registration),
+    aircraft: name_key(records.aircraft.registration),
     landing: records.arrival.runway_time,
     takeoff: records.departure.runway_time,
   }
-}
-
-fn plain_registration(written: Str) -> Text {
-  written.replace("-", "").replace(" ", "").upper_ascii()
 }
 
 // A visit whose times run backward clashes only with those that land before its take-off.
@@ -213,7 +209,7 @@ fn sweep(by_start: [Presence]) -> List<Size?> {
     (result[a.visit] is not none) == any b in by_start { a.visit != b.visit and a.clashes(b) }
   }
 
-  var others = List<Size?>.filled(by_start.size, none), last_to_leave = Map<Text, Size>()
+  var others = List<Size?>.filled(by_start.size, none), last_to_leave = Map<NameKey, Size>()
   for at, presence in by_start {
     invariant every aircraft, last in last_to_leave {
       last < at and by_start[last].aircraft == aircraft

@@ -11,13 +11,14 @@ fn registered(registration: Name, later: Duration) -> Visit {
   records
 }
 
-test "registrations match whatever their hyphens, spaces and case of A to Z" {
-  same = registered(each("PH-BXA", "phbxa", " p-H  b--xA "), 2h)
+test "registrations match by their letters A to Z, in either case, and their digits" {
+  same = registered(each("PH-BXA", "phbxa", " p-H  b--xA ", "PH_BXA", "PH-BXAä"), 2h)
   expect reasons([sample_visit(), same]) == [(1, :same_aircraft(2)), (2, :same_aircraft(1))]
 }
 
-test "any other difference makes it another aircraft" {
-  (one, other) = each(("PH-BXA", "PH-BXB"), ("PH-BXA", "PH_BXA"), ("PH-BXÄ", "PH-BXä"))
+test "a difference in those makes it another aircraft" {
+  (one, other) =
+    each(("PH-BXA", "PH-BXB"), ("PH-BXA", "PH-BAX"), ("N1", "N01"), ("PH-BXA", "PH-BXÄ"))
   first = Visit { ..registered(one, 0h), reference: "1" }
   expect reasons([first, registered(other, 0h)]).is_empty()
 }

@@ -20,6 +20,14 @@ fn is_airport_code(text: Str) -> Bool {
 
 pub type Name = Text where not it.is_blank(), "can't be blank"
 
+// Two names match if their keys are equal. A key has just the letters A to Z, as capitals, and the
+// digits, since any other difference may be one that nobody can see.
+pub type NameKey = List<u8>
+
+pub fn name_key(written: Str) -> NameKey {
+  written.bytes.filter(byte => byte.is_letter() or byte.is_digit()).map(byte => byte.upper_ascii())
+}
+
 // A maximum take-off weight. Anything lighter was probably given in tonnes, or heavier in grams.
 pub type Kilograms = Int
   where it >= 600, "must be at least 600", it <= 700_000, "must be at most 700000"
