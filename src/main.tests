@@ -312,13 +312,20 @@ test "a rebate that makes no sense is refused" with scenarios {
 }
 
 // Bills the sample with its rebate on passengers listed again, for these days.
-fn run_with_copy(percent: Int, first_day: Str, last_day: Str) -> CommandResult {
+fn run_with_copy(
+  percent: Int,
+  first_day: Str,
+  last_day: Str,
+  name: Str = "New route TLL",
+) -> CommandResult {
   again = """
-    \{ "name": "New route TLL", "airline": "KL", "airport": "TLL", "applies_to": "passengers",
+    \{ "name": "{name}", "airline": "KL", "airport": "TLL", "applies_to": "passengers",
       "first_day": "{first_day}", "last_day": "{last_day}", "offer": \{ "percent": {percent} } }
     """
   run_edited("tariff.json", "\n  ]", ", {again}]")
 }
+
+fn each_spelling() -> Text { each("New route TLL", "New route TLL ", "new-route tll") }
 
 test "a rebate that's listed twice for a day is refused, even if it's not earned" with scenarios {
   with_tool(() => {
@@ -329,7 +336,7 @@ test "a rebate that's listed twice for a day is refused, even if it's not earned
     }
 
     write_file("visit.json", visit_json.replace("TLL", each("TLL", "RIX")))
-    expect run_with_copy(25, "2027-03-28", "2027-10-30") == refusal
+    expect run_with_copy(25, "2027-03-28", "2027-10-30", each_spelling()) == refusal
     expect run_with_copy(10, "2027-10-30", "2028-03-25") == refusal
     expect run_with_copy(10, "2026-10-25", "2027-03-28") == refusal
   })
@@ -339,6 +346,15 @@ test "a rebate may be listed again for the days before or after it" with scenari
   with_tool(() => {
     expect_total(run_with_copy(10, "2027-10-31", "2028-03-25"), "2,249.34")
     expect_total(run_with_copy(10, "2026-10-25", "2027-03-27"), "2,249.34")
+    expect_total(run_with_copy(25, "2027-10-31", "2028-03-25", each_spelling()), "2,249.34")
+  })
+}
+
+test "a digit makes it another rebate, whose name is shown as written" with scenarios {
+  with_tool(() => {
+    outcome = run_with_copy(25, "2027-03-28", "2027-10-30", "New route TLL 2")
+    expect_total(outcome, "1,657.30")
+    expect outcome.stdout.contains("New route TLL 2: 25%")
   })
 }
 
