@@ -173,7 +173,7 @@ pub fn bill_with_bags(prices: Tariff, records: Visit, handled: BagCounts) -> Inv
       and result.parking.rebates.is_empty()
   }
 
-  // No flight gets two rebates of one name on the same kind of charge.
+  // No flight gets two rebates of one name, however it's written, on the same kind of charge.
   claim if succeeds {
     has_no_rebate_twice(result.arrival) and has_no_rebate_twice(result.departure)
   }

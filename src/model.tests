@@ -7,6 +7,7 @@ import ./money { Euro, Percent }
 import ./noise { NoiseClass, NoiseTariff }
 import ./printing
 import ./samples { moment }
+import ./spellings { Spelling, respell }
 import ./tariff { ChargeKind, FlightRates, Offer, ParkingRates, RouteRebate, RouteRebates, Tariff }
 import ./visit {
   Aircraft, Decibels, Flight, NoiseFigures, NoisePoint, PassengerCounts, Routing, Scan, Stay, Visit,
@@ -379,13 +380,16 @@ test "every printed fact agrees with the model" (world: World) {
   expect without_amounts(printing.to_text(world.invoice())) == world.rows()
 }
 
-test "rebates are refused just when two of one name clash" (named: List<(Few, Scheme)>) {
+test "rebates are refused just when two of one name clash, however it's written" (
+  named: List<(Few, Scheme, Spelling)>,
+) {
   has_clash = any later in 0..named.size {
     named[..later].any(
-      ((name, scheme)) => name == named[later].0 and scheme.clashes(named[later].1)
+      ((name, scheme, _)) => name == named[later].0 and scheme.clashes(named[later].1)
     )
   }
 
-  rebates = named.map(((name, scheme)) => scheme.to_input("Route-{name}"))
+  rebates =
+    named.map(((name, scheme, spelling)) => scheme.to_input(respell("Route-{name}", spelling)))
   expect (RouteRebates.of(rebates) is none) == has_clash
 }

@@ -4,7 +4,7 @@ import ./dutch_time
 import ./invoice { Section }
 import ./lines
 import ./tariff { ChargeKind, RouteRebate }
-import ./visit { AirlineCode, AirportCode, Flight, PassengerCounts }
+import ./visit { AirlineCode, AirportCode, Flight, PassengerCounts, name_key }
 
 // The rebates for an airline's flight to or from an airport on a day, in the tariff's order.
 pub spec fn due(
@@ -40,24 +40,24 @@ pub spec fn are_deducted(
     }
 }
 
-// True if no two of these have both the same name and the same kind.
+// True if no two of these have both matching names and the same kind.
 spec fn are_distinct(earned: [RouteRebate]) -> Bool {
   every later in 0..earned.size {
     every earlier in 0..later {
-      earned[earlier].name != earned[later].name
+      name_key(earned[earlier].name) != name_key(earned[later].name)
         or earned[earlier].applies_to != earned[later].applies_to
     }
   }
 }
 
-// True if no two of the section's rebates have the same name.
+// True if no two of the section's rebates have matching names.
 pub spec fn have_distinct_names(section: Section) -> Bool {
   opaque
   every later in 0..section.rebates.size {
     every earlier in 0..later {
       section.rebates[earlier].basis is :rebate(first)
         and section.rebates[later].basis is :rebate(second)
-        and first.name != second.name
+        and name_key(first.name) != name_key(second.name)
     }
   }
 }
