@@ -11,7 +11,7 @@ None.
 5. Every amount follows from the basis that's shown beside it, and the total is the sum of those amounts, to the cent.
 6. Times that contradict each other are refused, and never billed by a guess.
 7. On a visit that's billed, the parking clock starts within the longest taxi of the landing, and stops within it of the take-off.
-8. No flight gets two rebates of one name on the same kind of charge.
+8. No flight gets two rebates with matching names on the same kind of charge.
 9. In a run, no bag is billed twice, and every bag that leaves is billed exactly once.
 10. Each visit of a run is on just its own airline's statement, once, and all sums agree to the cent.
 11. The order in which a run's visits are listed changes no statement.
@@ -19,6 +19,8 @@ None.
 13. A run is billed whole or not at all, and a refusal names every visit that's at fault.
 14. A statement's total is the sum of its invoices less its volume rebate, to the cent.
 15. An airline with no more than `after_visits` visits in a run pays what it would without a volume rebate, however busy the others are.
+16. Case of A to Z, spacing and punctuation never let one aircraft be billed for two visits at once in a run, or one flight get the same rebate twice.
+17. A released program can reopen any invoice or run that the library wrote, and gets the same one back. A line whose amount doesn't follow from its basis is refused, without a crash.
 
 ## Other rules
 - The tariff has no dates of its own. The caller chooses the one that's in force, and it prices the whole visit.
@@ -35,6 +37,7 @@ None.
 - "Billed to a later flight" is a flight's last bag line, and is left out when there are none. Its `type` in the JSON is `later_bags`.
 - A visit with several faults gets the first of these reasons: why it would be refused alone, a repeated reference, its aircraft being on another visit. The last two give the place of one such other visit.
 - A visit that would be refused alone is still compared with the others, by its reference and its runway times as they're given, even if they run backward.
+- A letter with an accent is ignored in a match, like any other character outside A to Z and 0 to 9. So "Malmö" matches "Malm" and not "Malmo", and two names with no such letter or digit at all match each other.
 - If no visit is at fault, but a sum, or an invoice with the run's bags, is too large to bill, the run is refused with exit 1 and one line that names no visit.
 - A tag is listed as unmatched once for each bag that's unmatched under it. A run with none says so.
 - A visit with no runway charges left still counts toward `after_visits`, or among the visits that earned a volume rebate.

@@ -95,14 +95,14 @@ The rebate comes off the statement's total and the run's, and changes no invoice
 | Slip | Limit |
 |-|-|
 | A missing first or last stay | At most `max_taxi_minutes` may pass from the landing to the earliest on-blocks, and from the latest off-blocks to the take-off. It's a whole number from 0, and 90 if it's left out. Time between stays has no limit, since it's billed as parking. |
-| A rebate listed twice | Two rebates with exactly the same `name`, `airline`, `airport` and `applies_to` can't share a day, whatever they offer and whether or not the visit earns them. |
+| A rebate listed twice | Two rebates with matching names and the same `airline`, `airport` and `applies_to` can't share a day, whatever they offer and whether or not the visit earns them. |
 | A weight in tonnes or in grams | The maximum take-off weight is from 600 through 700,000 kg. |
 | Too many passengers | Each flight has at most 1,000, local and transferring together. |
 | A misplaced decimal point | Each noise level and limit is from 50 through 130 EPNdB. |
 
-Two registrations **match** if they have the same letters A to Z, in either case, and digits 0 to 9, in the same order. Every other character is ignored, so "ph.bxa" matches "PH-BXA". They're still shown as written.
+Two registrations, or two rebates' names, **match** if they have the same letters A to Z, in either case, and digits 0 to 9, in the same order. Every other character is ignored, so "ph.bxa" matches "PH-BXA". They're still shown as written.
 
-A slip within these limits still isn't noticed, such as a short first stay that's missing, a weight of 7,370 for 73,708, or a rebate that's listed again with its name spelled differently.
+A slip within these limits still isn't noticed, such as a short first stay that's missing, a weight of 7,370 for 73,708, or a rebate that's listed again with other letters or digits in its name.
 
 ## What's proved, and what's tested
 
@@ -113,7 +113,7 @@ Proved of every invoice that `bill` returns:
 - The noise class is the default if there are no figures, and otherwise the quietest that they qualify for. The landing and the take-off are each priced by the rules above for weight, noise and the minimum.
 - Each flight's local and transferring passengers are billed at that flight's rates.
 - Each flight gets just the rebates for its airline, airport and day, in the tariff's order. Each comes off its own kind of charge, in full or until nothing is left of that charge. Parking gets none. Which Dutch day a time falls on is only tested.
-- No flight gets two rebates of one name on the same kind of charge.
+- No flight gets two rebates with matching names on the same kind of charge.
 - Rebates, alone or together, never exceed the charges that they apply to, and the total is never negative. An airline that no rebate names pays in full.
 - The heading and every basis hold the records' facts and the tariff's rates. That includes each flight's runway time, the noise margin, the minutes parked, the count of onward bags, and what earlier rebates have left for a rebate.
 - Each line's amount follows from the numbers in its basis, and each total is the sum of its lines.
@@ -123,7 +123,7 @@ Also proved:
 - `bill` reports a contradiction exactly when the take-off isn't after the landing, there's no stand, a taxi is too long, or a stay runs backward, is listed twice, overlaps another or lies outside the visit. Which of these it names, and the minutes that it gives for a taxi, are only tested.
 - `bill` gives an invoice for every other visit, unless the charges before any discount or rebate come to more than 92 quadrillion euros.
 - `bill` can't crash, as long as its built-in rule for Dutch time can be read, which is tested.
-- The check for a rebate that's listed twice refuses a tariff exactly when two rebates have the same name, airline, airport and kind of charge, and share a day.
+- The check for a rebate that's listed twice refuses a tariff exactly when two rebates have matching names and the same airline, airport and kind of charge, and share a day.
 
 Proved of every run that `bill_run` returns:
 - Bags are told apart, and counted on each invoice, by the rules under "Billing a run". Each is billed exactly once, except that a transfer that never leaves is billed to nobody. A real bag can still be billed twice, or not at all, because of the three limits given there.

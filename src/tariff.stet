@@ -3,7 +3,7 @@ import json { Json }
 import time
 import ./money { Count, Percent, Price }
 import ./noise { NoiseTariff }
-import ./visit { AirlineCode, AirportCode, Name }
+import ./visit { AirlineCode, AirportCode, Name, NameKey, name_key }
 
 pub data Tariff {
   name: Name,
@@ -65,7 +65,7 @@ pub type RouteRebates = List<RouteRebate>
     "two rebates overlap: they have the same name, airline, airport and applies_to, and share a day"
 
 spec fn overlap(a: RouteRebate, b: RouteRebate) -> Bool {
-  a.name == b.name
+  name_key(a.name) == name_key(b.name)
     and a.airline == b.airline
     and a.airport == b.airport
     and a.applies_to == b.applies_to
@@ -107,6 +107,6 @@ fn has_overlap(rebates: [RouteRebate]) -> Bool {
   false
 }
 
-type RebateKey = (Text, Text, Text, ChargeKind)
+type RebateKey = (NameKey, Text, Text, ChargeKind)
 
-fn RouteRebate.key(self) -> RebateKey { (@name, @airline, @airport, @applies_to) }
+fn RouteRebate.key(self) -> RebateKey { (name_key(@name), @airline, @airport, @applies_to) }

@@ -1,10 +1,10 @@
 import ./samples { sample_tariff }
 
-test "rebates overlap only if their name, airline, airport and kind are exactly the same" {
+test "rebates overlap only if their names match, and their airline, airport and kind are the same" {
   route = sample_tariff().new_routes[1]
   other = each(
-    RouteRebate { ..route, name: "new route TLL" },
-    RouteRebate { ..route, name: "New route TLL " },
+    RouteRebate { ..route, name: "New route TTL" },
+    RouteRebate { ..route, name: "New route TLL 2" },
     RouteRebate { ..route, airline: "BT" },
     RouteRebate { ..route, airport: "RIX" },
     RouteRebate { ..route, applies_to: :bags },
