@@ -1,0 +1,29 @@
+#!/usr/bin/env python3
+"""Gives the built program, $PROGRAM, files of over 1 GiB, both whole and broken."""
+import os
+import subprocess
+from pathlib import Path
+
+examples = Path(__file__).parent.parent / "examples"
+visit = (examples / "visit.json").read_bytes()
+RUN = ["--run", examples / "tariff.json", "huge.json"]
+
+
+def bill(before, after, arguments=RUN):
+    """Runs the program, with 1,100,000,000 spaces between `before` and `after` in huge.json."""
+    with open("huge.json", "wb") as file:
+        file.writelines([before, *[b" " * 1_000_000] * 1100, after])
+
+    try:
+        return subprocess.run([os.environ["PROGRAM"], *arguments], capture_output=True, text=True, timeout=60)
+    finally:
+        os.remove("huge.json")
+
+
+def expect_invalid(outcome, what="visits", reason="must be JSON in UTF-8, but is malformed or cut short"):
+    refusal = (1, "", f"turnaround: invalid {what}: {reason}\n")
+    assert (outcome.returncode, outcome.stdout, outcome.stderr) == refusal, outcome
+
+
+assert bill(b"[" + visit, b"]").stdout.endswith("Run total  EUR 2,249.34\n")
+expect_invalid(bill(b"[" + visit, b""))
