@@ -27,3 +27,14 @@ def expect_invalid(outcome, what="visits", reason="must be JSON in UTF-8, but is
 
 assert bill(b"[" + visit, b"]").stdout.endswith("Run total  EUR 2,249.34\n")
 expect_invalid(bill(b"[" + visit, b""))
+
+# No other way of being broken is blamed on the size either, in any of the command's files.
+expect_invalid(bill(b"[" + visit, b",]"))
+expect_invalid(bill(b"[" + visit, b"]]"))
+expect_invalid(bill(b"[" + visit.replace(b"PH-", b"PH\xad"), b"]"))
+expect_invalid(bill(b"{", b"", [examples / "tariff.json", "huge.json"]), "visit")
+expect_invalid(bill(b"{", b"", ["huge.json", examples / "visit.json"]), "tariff")
+
+# A wrong value is still refused by name.
+too_light = '"[0].aircraft.max_takeoff_kg": must be at least 600'
+expect_invalid(bill(b"[" + visit.replace(b"73708", b"74"), b"]"), reason=too_light)
