@@ -11,7 +11,7 @@ A library that bills an airline for one visit to a Dutch airport, and a small co
 
 They print [examples/invoice.txt](examples/invoice.txt), [examples/invoice.json](examples/invoice.json) and [examples/run.txt](examples/run.txt). A run takes `--json` too. The example [tariff](examples/tariff.json), whose prices are made up, and [visit](examples/visit.json) show every field but the tariff's `bag_window_minutes` and `volume_rebate`, and `max_taxi_minutes`, which goes in its `parking`. You may leave out those three, `minimum_tonnes`, `minimum_charge`, `new_routes` and the aircraft's `noise`. An unknown field is refused.
 
-The command exits with 1 if it refuses the tariff or the records, 2 for a wrong command line or a file that it can't read, and 3 if the invoice or the run couldn't be written.
+The command exits with 1 if it refuses the tariff or the records, 2 for a wrong command line or a file that it can't read, and 3 if the invoice or the run couldn't be written. No file is refused for its size. But if one of 1 GiB (1,073,741,824 bytes) or more isn't well-formed JSON, the refusal doesn't say where.
 
 ## Using the library
 

@@ -25,7 +25,16 @@ fn Failure.new(exit_code: u8, message: Str) -> Failure {
 // Unknown names are refused, since a misspelled one would silently change the bill.
 fn load<T: Json + Owned>(file: cli.File, what: Str) -> T {
   contents = io.read(file.path()) catch e { fail Failure(2, "{e}") }
-  json.decode_strict<T>(contents) catch e { fail Failure(1, "invalid {what}: {e}") }
+  json.decode_strict<T>(contents) catch e { fail Failure(1, "invalid {what}: {explain(e)}") }
+}
+
+// Valid JSON is read at any size. Only the search for a syntax error's place has a limit.
+fn explain(error: json.Error) -> Text {
+  if error.cause is :too_large {
+    return "must be JSON in UTF-8, but is malformed or cut short"
+  }
+
+  "{error}"
 }
 
 fn print(output: Str, what: Str) {
