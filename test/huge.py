@@ -1,5 +1,6 @@
 #!/usr/bin/env python3
 """Gives the built program, $PROGRAM, files of over 1 GiB, both whole and broken."""
+import atexit
 import os
 import subprocess
 from pathlib import Path
@@ -8,16 +9,21 @@ examples = Path(__file__).parent.parent / "examples"
 visit = (examples / "visit.json").read_bytes()
 RUN = ["--run", examples / "tariff.json", "huge.json"]
 
+# Writing the spaces is slow, so only what's before and after them changes between cases.
+SPACES_START, SPACES = len(visit) + 1, 1_100_000_000
+Path("huge.json").write_bytes(b" " * (SPACES_START + SPACES))
+atexit.register(os.remove, "huge.json")
+
 
 def bill(before, after, arguments=RUN):
-    """Runs the program, with 1,100,000,000 spaces between `before` and `after` in huge.json."""
-    with open("huge.json", "wb") as file:
-        file.writelines([before, *[b" " * 1_000_000] * 1100, after])
+    assert len(before) <= SPACES_START
+    with open("huge.json", "r+b") as file:
+        file.write(before.ljust(SPACES_START))
+        file.seek(SPACES_START + SPACES)
+        file.write(after)
+        file.truncate()
 
-    try:
-        return subprocess.run([os.environ["PROGRAM"], *arguments], capture_output=True, text=True, timeout=60)
-    finally:
-        os.remove("huge.json")
+    return subprocess.run([os.environ["PROGRAM"], *arguments], capture_output=True, text=True, timeout=60)
 
 
 def expect_invalid(outcome, what="visits", reason="must be JSON in UTF-8, but is malformed or cut short"):
