@@ -124,6 +124,7 @@ Also proved:
 - `bill` gives an invoice for every other visit, unless the charges before any discount or rebate come to more than 92 quadrillion euros.
 - `bill` can't crash, as long as its built-in rule for Dutch time can be read, which is tested.
 - The check for a rebate that's listed twice refuses a tariff exactly when two rebates have matching names and the same airline, airport and kind of charge, and share a day.
+- A registration or a rebate's name matches the same others after the case of its letters A to Z is changed, or characters outside A to Z and 0 to 9 are put in or left out.
 
 Proved of every run that `bill_run` returns:
 - Bags are told apart, and counted on each invoice, by the rules under "Billing a run". Each is billed exactly once, except that a transfer that never leaves is billed to nobody. A real bag can still be billed twice, or not at all, because of the three limits given there.
@@ -146,7 +147,7 @@ Every proof takes the records as they're given. A bag with two tags is two bags,
 
 The proofs start at a `Tariff` and each `Visit`, and stop at an `Invoice` or a `Run`. The rest is only tested:
 - **Printing.** On generated visits, each printed amount is worked out again from the basis beside it, each printed fact is compared with a separate model, and the JSON is read back. The example's two invoices and its printed run are compared whole. A volume rebate's line is tested by examples.
-- **Which names match,** on every character of Unicode, and on generated spellings.
+- **That names with other letters or digits don't match,** on every character of Unicode, and on generated spellings.
 - **Dutch time,** against the calendar: each change of the clocks from 1996 to 2100, and midnight on generated days.
 - **Reading and the command,** by examples, on a visit with a million scans under a tariff with 200,000 rebates, and on runs of 20,000 visits with 300 scans each.
 - **Using the library from another project,** by examples.
