@@ -32,6 +32,8 @@ A `Tariff` and a `Visit` are plain records, which you can also build in code. `b
 
 `bill_run` takes a `Tariff` and a list of visits, and returns a `Run` (src/runs.stet) for `run_to_text` or `run_to_json`. Its fields are those of the JSON below, and each statement has `rows()`. It fails with `Refused`, whose `faults` each have a `place`, a `reference` and a `reason`, or with `TooLarge` if no visit is at fault but an amount doesn't fit. A tariff's `volume_rebate` is a `VolumeTerms` and a statement's is a `VolumeRebate`, or none.
 
+To reopen what `to_json` or `run_to_json` wrote, use `json.decode_strict<Invoice>` or `<Run>`. It fails with a `json.Error` if an amount doesn't follow from its basis, or a total from its amounts. What was saved before the limits on weight and passengers still opens.
+
 ## How a visit is priced
 
 The arrival and the departure each have their own rates. The visit's airline pays for both and gets its own rebates. Partners fly under each other's numbers, so a flight's number is only printed. There's no VAT, passenger tax or night surcharge. [NOTES.md](NOTES.md) has the smaller rules.
@@ -102,7 +104,13 @@ The rebate comes off the statement's total and the run's, and changes no invoice
 
 Two registrations, or two rebates' names, **match** if they have the same letters A to Z, in either case, and digits 0 to 9, in the same order. Every other character is ignored, so "ph.bxa" matches "PH-BXA". They're still shown as written.
 
-A slip within these limits still isn't noticed, such as a short first stay that's missing, a weight of 7,370 for 73,708, or a rebate that's listed again with other letters or digits in its name.
+A slip within these limits still isn't noticed, such as a short first stay that's missing, a weight of 7,370 for 73,708, or a rebate that's listed again with other letters or digits in its name. These go unnoticed too:
+- A wrong date that lengthens a visit.
+- A mistyped code that's well formed, such as TTL for TLL.
+- Noise levels and limits that are swapped.
+- Missing scans.
+- A price of 1.500 that was meant as 1,500, and is read as 1.50.
+- A saved invoice whose facts were edited, but not its amounts.
 
 ## What's proved, and what's tested
 
@@ -112,6 +120,7 @@ Proved of every invoice that `bill` returns:
 - The parking clock starts at most `max_taxi_minutes` after the landing, and stops at most that long before the take-off.
 - The noise class is the default if there are no figures, and otherwise the quietest that they qualify for. The landing and the take-off are each priced by the rules above for weight, noise and the minimum.
 - Each flight's local and transferring passengers are billed at that flight's rates.
+- No flight is billed for a certified weight of over 700,000 kg, or for more than 1,000 passengers.
 - Each flight gets just the rebates for its airline, airport and day, in the tariff's order. Each comes off its own kind of charge, in full or until nothing is left of that charge. Parking gets none. Which Dutch day a time falls on is only tested.
 - No flight gets two rebates with matching names on the same kind of charge.
 - Rebates, alone or together, never exceed the charges that they apply to, and the total is never negative. An airline that no rebate names pays in full.
@@ -123,6 +132,7 @@ Also proved:
 - `bill` reports a contradiction exactly when the take-off isn't after the landing, there's no stand, a taxi is too long, or a stay runs backward, is listed twice, overlaps another or lies outside the visit. Which of these it names, and the minutes that it gives for a taxi, are only tested.
 - `bill` gives an invoice for every other visit, unless the charges before any discount or rebate come to more than 92 quadrillion euros.
 - `bill` can't crash, as long as its built-in rule for Dutch time can be read, which is tested.
+- What `to_json` writes is read back by `json.try_decode` as the same invoice.
 - The check for a rebate that's listed twice refuses a tariff exactly when two rebates have matching names and the same airline, airport and kind of charge, and share a day.
 - A registration or a rebate's name matches the same others after the case of its letters A to Z is changed, or characters outside A to Z and 0 to 9 are put in or left out.
 
@@ -145,11 +155,12 @@ For a run, these are only tested:
 
 Every proof takes the records as they're given. A bag with two tags is two bags, and a missing stay or a wrong figure isn't noticed if it's within the limits.
 
-The proofs start at a `Tariff` and each `Visit`, and stop at an `Invoice` or a `Run`. The rest is only tested:
+The proofs start at a `Tariff` and each `Visit`, and stop at an `Invoice`, its JSON or a `Run`. The rest is only tested:
 - **Printing.** On generated visits, each printed amount is worked out again from the basis beside it, each printed fact is compared with a separate model, and the JSON is read back. The example's two invoices and its printed run are compared whole. A volume rebate's line is tested by examples.
 - **That names with other letters or digits don't match,** on every character of Unicode, and on generated spellings.
 - **Dutch time,** against the calendar: each change of the clocks from 1996 to 2100, and midnight on generated days.
-- **Reading and the command,** by examples, on a visit with a million scans under a tariff with 200,000 rebates, and on runs of 20,000 visits with 300 scans each.
+- **Reading and the command,** by examples, on a visit with a million scans under a tariff with 200,000 rebates, on runs of 20,000 visits with 300 scans each, and on whole and broken files of 1.1 GB.
+- **Reopening** a run, and an invoice by `json.decode_strict`, on generated ones. Another project is built and released with a reader for every type that has JSON, and is given extreme invoices and runs, and right and wrong lines of every kind.
 - **Using the library from another project,** by examples.
 
-The range of each value, the spelling of codes and tags, the order of the noise classes and that no rebates overlap are checked at run time, as they're read from JSON. Code that builds a record that breaks one of these panics there. To avoid that for rebates, gather them in a plain list and call `RouteRebates.of`, which returns none if two overlap. The spelling rules are tested with each Latin-1 character in each position.
+The range of each value, the spelling of codes and tags, the order of the noise classes and that no rebates overlap are checked at run time, as they're read from JSON. Code that builds a record that breaks one of these panics there. To avoid that for rebates, gather them in a plain list and call `RouteRebates.of`, which returns none if two overlap. `Kilograms.of` and `FlightPassengers.of` do the same for their limits. The spelling rules are tested with each Latin-1 character in each position.
