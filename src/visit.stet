@@ -41,8 +41,6 @@ pub proof fn case_changes_no_key(one: Str, other: Str) {
   require one.equals_no_case_ascii(other)
 
   claim name_key(one) == name_key(other)
-
-  prove one.bytes.map(byte => byte.upper_ascii()) == other.bytes.map(byte => byte.upper_ascii())
 }
 
 // A maximum take-off weight. Anything lighter was probably given in tonnes, or heavier in grams.
