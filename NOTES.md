@@ -4,23 +4,16 @@
 None.
 
 ## Rules that must always hold
-1. A transferring bag is billed once, however often it's scanned.
-2. Towing between stands never restarts free parking.
+1. A transferring bag is billed once, however often it's scanned. In a run, no bag is billed twice, and every bag that leaves is billed exactly once.
+2. Towing between stands never restarts free parking. The parking clock starts within the longest taxi of the landing, and stops within it of the take-off.
 3. A rebate never exceeds the charges that it applies to, so the airport never pays an airline for a visit.
 4. An aircraft without noise figures takes the tariff's default class. One with figures takes the quietest class that they qualify for.
-5. Every amount follows from the basis that's shown beside it, and the total is the sum of those amounts, to the cent.
+5. Every amount follows from the basis that's shown beside it, and all sums agree to the cent. An invoice's total is the sum of its lines. Each visit of a run is on just its own airline's statement, once, and a statement's total is the sum of its invoices less its volume rebate.
 6. Times that contradict each other are refused, and never billed by a guess.
-7. On a visit that's billed, the parking clock starts within the longest taxi of the landing, and stops within it of the take-off.
-8. No flight gets two rebates with matching names on the same kind of charge.
-9. In a run, no bag is billed twice, and every bag that leaves is billed exactly once.
-10. Each visit of a run is on just its own airline's statement, once, and all sums agree to the cent.
-11. The order in which a run's visits are listed changes no statement.
-12. A visit that shares no tag with another in its run gets the invoice that it gets alone.
-13. A run is billed whole or not at all, and a refusal names every visit that's at fault.
-14. A statement's total is the sum of its invoices less its volume rebate, to the cent.
-15. An airline with no more than `after_visits` visits in a run pays what it would without a volume rebate, however busy the others are.
-16. Case of A to Z, spacing and punctuation never let one aircraft be billed for two visits at once in a run, or one flight get the same rebate twice.
-17. A released program can reopen any invoice or run that the library wrote, and gets the same one back. A line whose amount doesn't follow from its basis is refused, without a crash.
+7. No flight gets two rebates with matching names on the same kind of charge, and no aircraft is billed for two visits at once in a run. Case of A to Z, spacing and punctuation never get around either rule.
+8. The order in which a run's visits are listed changes no statement, and a visit that shares no tag with another gets the invoice that it gets alone.
+9. A run is billed whole or not at all, and a refusal names every visit that's at fault.
+10. A released program can reopen any invoice or run that the library wrote, and gets the same one back. A line whose amount doesn't follow from its basis is refused, without a crash.
 
 ## Other rules
 - The tariff has no dates of its own. The caller chooses the one that's in force, and it prices the whole visit.
@@ -30,7 +23,6 @@ None.
 - The minutes parked are rounded up.
 - Noise figures come as all three points or not at all.
 - A taxi that's too long is reported only if there's no other contradiction, and the taxi in if both are. The message gives its minutes, rounded up, and the limit, and says that a stay may be missing.
-- A stay that's listed twice overlaps itself, and is refused.
 - Rebates are taken in the tariff's order. A percentage is of the charges before any rebate, and `per_passenger` counts local and transferring passengers alike.
 - Passenger, bag and parking lines are shown even when they come to nothing, and so is an earned rebate with nothing left to apply to.
 - An arrival's "billed to the onward flight" counts its transferring bags that this visit's departure doesn't have, unmatched ones included. That goes by the bag and not the tag, so a bag counts there if the departure has its tag as a new bag.
@@ -41,4 +33,4 @@ None.
 - If no visit is at fault, but a sum, or an invoice with the run's bags, is too large to bill, the run is refused with exit 1 and one line that names no visit.
 - A tag is listed as unmatched once for each bag that's unmatched under it. A run with none says so.
 - A visit with no runway charges left still counts toward `after_visits`, or among the visits that earned a volume rebate.
-- A tariff's `volume_rebate` may be left out, but can't be `null`.
+- A tariff's `volume_rebate` can't be `null`.
