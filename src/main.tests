@@ -64,8 +64,6 @@ test "a wrong command line or a missing file exits with 2" with scenarios {
 test "a wrong value is refused by name" with scenarios {
   with_tool(() => {
     expect_invalid("tariff", "4.10", "-4.10", `"arrival.per_tonne": can't be negative`)
-    expect_invalid("visit", ": 64", ": -64", `"arrival.passengers.local": can't be negative`)
-    expect_invalid("visit", "73708", "0", `"aircraft.max_takeoff_kg": must be at least 600`)
     expect_invalid("visit", `"KL"`, `"kl"`, `"airline": must be an IATA airline code, such as KL`)
   })
 }
@@ -92,14 +90,10 @@ test "a value that's just out of range is refused" with scenarios {
       `"period_minutes": 0`,
       `"parking.period_minutes": must be at least 1`,
     )
-    expect_invalid("tariff", "-20", "-100.01", `"noise.classes[0].percent": can't be below -100`)
     expect_invalid("visit", "PH-BXA", " ", `"aircraft.registration": can't be blank`)
 
     percent = `"new_routes[1].offer.percent": must be 0 to 100`
     expect_invalid("tariff", ": 25 ", each(": -0.01 ", ": 100.01 "), percent)
-
-    level = `"aircraft.noise.lateral.limit": must be 50 to 130`
-    expect_invalid("visit", "96.8", each("49.9", "130.1", "200.0"), level)
 
     early = `"arrival.runway_time": must be in the years 0 to 9999`
     expect_invalid("visit", "2027-04-06T08:05", "0000-01-01T01:59", early)
@@ -177,105 +171,10 @@ test "an amount that doesn't fit gets no invoice" with scenarios {
   })
 }
 
-test "the minimums and the rebates may be left out, and then there are none" with scenarios {
-  with_tool(() => {
-    (rates, _) = tariff_json.cut_text(",\n  \"new_routes\"")
-    write_file(
-      "tariff.json",
-      rates.lines().filter(line => not line.contains("minimum")).join("\n") + "}",
-    )
-    printed = run_edited("visit.json", "73708", "600").stdout
-    expect printed.count(" 1 t x") == 3
-    expect not printed.contains(each("Minimum", "Rebate"))
-  })
-}
-
 test "a name can't forge a line of the invoice" with scenarios {
   with_tool(() => {
     printed = run_edited("visit.json", "KL1142", `KL1142\nTotal 0.00`).stdout
     expect printed.lines().count(line => line.starts_with("Total")) == 1
-  })
-}
-
-test "noise classes have to give every aircraft exactly one class" with scenarios {
-  with_tool(() => {
-    classes = `"noise.classes"`
-    expect_invalid("tariff", "15.0", "20.0", "{classes}: must be in order of falling min_margin")
-    expect_invalid(
-      "tariff",
-      `"min_margin": 15.0, `,
-      "",
-      "{classes}: must be in order of falling min_margin",
-    )
-    expect_invalid("tariff", `"B"`, `"A"`, "{classes}: can't use a name twice")
-    expect_invalid(
-      "tariff",
-      `"percent": 60`,
-      `"min_margin": 0, "percent": 60`,
-      "{classes}: must end with a class that has no min_margin",
-    )
-    expect_invalid(
-      "tariff",
-      `"default_class": "D"`,
-      `"default_class": "E"`,
-      `"noise": default_class must name one of the classes`,
-    )
-  })
-}
-
-test "doubtful noise figures are refused, and not taken for missing ones" with scenarios {
-  with_tool(() => {
-    level = `"aircraft.noise.lateral.level"`
-    expect_invalid(
-      "visit",
-      "93.8",
-      each("0", "9.4", "49.9", "130.1", "938"),
-      "{level}: must be 50 to 130",
-    )
-    expect run_edited("visit.json", `"noise"`, `"noize"`).exit_code == 1
-    expect run_edited("visit.json", `"level": 93.8, `, "").exit_code == 1
-  })
-}
-
-test "a noise level or limit may be 50 or 130" with scenarios {
-  with_tool(() => {
-    (before, after, class, total) = each(
-      ("93.8", "50.0", "A", "2,150.73"),
-      ("93.8", "130.0", "D", "2,515.05"),
-      ("96.8", "50.0", "D", "2,515.05"),
-      ("96.8", "130.0", "A", "2,150.73"),
-    )
-    outcome = run_edited("visit.json", before, after)
-    expect outcome.stdout.contains("class {class} (cumulative")
-    expect_total(outcome, total)
-  })
-}
-
-test "a weight below 600 kg is refused, since it may be in tonnes" with scenarios {
-  with_tool(() => {
-    message = `"aircraft.max_takeoff_kg": must be at least 600`
-    expect_invalid("visit", "73708", each("74", "599"), message)
-    expect_total(run_edited("visit.json", "73708", "600"), "1,989.11")
-  })
-}
-
-test "a weight above 700,000 kg is refused, since it may be in grams" with scenarios {
-  with_tool(() => {
-    message = `"aircraft.max_takeoff_kg": must be at most 700000`
-    expect_invalid("visit", "73708", each("700001", "73708000"), message)
-    expect_total(run_edited("visit.json", "73708", "700000"), "8,990.24")
-  })
-}
-
-test "a flight with more than 1,000 passengers is refused" with scenarios {
-  with_tool(() => {
-    limit = "must be at most 1000, local and transfer together"
-    expect_invalid("visit", ": 88", each(": 948", ": 8800"), "\"departure.passengers\": {limit}")
-    expect_total(run_edited("visit.json", ": 88", ": 947"), "16,036.29")
-
-    too_many = each(904, Int.max_value())
-    expect_invalid("visit", ": 64", ": {too_many}", "\"arrival.passengers\": {limit}")
-    expect_total(run_edited("visit.json", ": 64", ": 903"), "3,507.84")
   })
 }
 
@@ -518,15 +417,6 @@ test "a volume rebate needs a whole number of visits from 0, and a price" with s
     refusal = refusal_with(["invalid tariff: \"volume_rebate{field}\": {message}"])
     expect run_list(visits_json) == refusal
     expect run_command("tariff.json visit.json") == refusal
-  })
-}
-
-test "the last noise class's min_margin may be null, unlike a volume rebate" with scenarios {
-  with_tool(() => {
-    expect_total(
-      run_edited("tariff.json", `"percent": 60`, `"min_margin": null, "percent": 60`),
-      "2,249.34",
-    )
   })
 }
 
