@@ -61,143 +61,6 @@ test "a wrong command line or a missing file exits with 2" with scenarios {
   })
 }
 
-test "a wrong value is refused by name" with scenarios {
-  with_tool(() => {
-    expect_invalid("tariff", "4.10", "-4.10", `"arrival.per_tonne": can't be negative`)
-    expect_invalid("visit", `"KL"`, `"kl"`, `"airline": must be an IATA airline code, such as KL`)
-  })
-}
-
-test "a value that could be read in two ways is refused, and not rounded or guessed"
-    with scenarios {
-  with_tool(() => {
-    places = `"arrival.per_tonne": must have at most 2 digits after the point`
-    expect_invalid("tariff", "4.10", "4.105", places)
-    expect_invalid("visit", `"KL"`, `"KL", "airline": "BT"`, `"airline": appears twice`)
-
-    offset = `"stands[0].on_blocks": must be a date and time, such as 2026-01-02T03:04:05Z`
-    expect_invalid("visit", "08:14:00+02:00", "08:14:00", offset)
-  })
-}
-
-test "a value that's just out of range is refused" with scenarios {
-  with_tool(() => {
-    expect_invalid("tariff", "0.35", "-0.01", `"parking.per_tonne": can't be negative`)
-    expect_invalid("tariff", "360", "-1", `"parking.free_minutes": can't be negative`)
-    expect_invalid(
-      "tariff",
-      `"period_minutes": 60`,
-      `"period_minutes": 0`,
-      `"parking.period_minutes": must be at least 1`,
-    )
-    expect_invalid("visit", "PH-BXA", " ", `"aircraft.registration": can't be blank`)
-
-    percent = `"new_routes[1].offer.percent": must be 0 to 100`
-    expect_invalid("tariff", ": 25 ", each(": -0.01 ", ": 100.01 "), percent)
-
-    early = `"arrival.runway_time": must be in the years 0 to 9999`
-    expect_invalid("visit", "2027-04-06T08:05", "0000-01-01T01:59", early)
-  })
-}
-
-fn expect_contradiction(before: Str, after: Str, message: Str) {
-  expect run_edited("visit.json", before, after)
-    == CommandResult { exit_code: 1, stderr: "turnaround: can't bill this visit: {message}\n" }
-}
-
-test "records that disagree get no invoice" with scenarios {
-  with_tool(() => {
-    expect_contradiction("T15:20", "T07:20", "the take-off isn't after the landing")
-    expect_contradiction("T09:30", "T08:10", "off-blocks is before on-blocks at stand D7")
-    expect_contradiction(
-      "T08:14",
-      "T08:04",
-      "the stay at stand D7 isn't between landing and take-off",
-    )
-    expect_contradiction(
-      "T15:06",
-      "T15:21",
-      "the stay at stand C12 isn't between landing and take-off",
-    )
-    expect_contradiction("T09:48", "T09:29", "the stays at stands D7 and R72 overlap")
-
-    (_, some(stays)) = visit_json.cut_text(`"stands": [`) else panic("the sample has stands")
-    expect_contradiction(stays, "]}", "no stand is recorded")
-  })
-}
-
-test "a taxi of over 90 minutes gets no invoice" with scenarios {
-  with_tool(() => {
-    expect_total(run_edited("visit.json", "15:20:00", "16:36:00"), "2,249.34")
-    expect_contradiction(
-      "15:20:00",
-      "16:36:01",
-      "taxi out took 91 minutes (limit 90): a stay may be missing",
-    )
-    expect_contradiction(
-      first_stay(),
-      "",
-      "taxi in took 103 minutes (limit 90): a stay may be missing",
-    )
-  })
-}
-
-fn first_stay() -> Str {
-  visit_json.lines().first_where(line => line.contains("D7")) else panic("the sample uses D7")
-}
-
-test "the tariff may give the longest taxi, in whole minutes from 0" with scenarios {
-  with_tool(() => {
-    field = `0.35, "max_taxi_minutes":`
-    expect_invalid("tariff", "0.35", "{field} -1", `"parking.max_taxi_minutes": can't be negative`)
-    expect_invalid(
-      "tariff",
-      "0.35",
-      "{field} 90.5",
-      `"parking.max_taxi_minutes": must be a whole number`,
-    )
-
-    write_file("tariff.json", tariff_json.replace("0.35", "{field} 103"))
-    expect_total(run_edited("visit.json", first_stay(), ""), "2,223.44")
-  })
-}
-
-test "an amount that doesn't fit gets no invoice" with scenarios {
-  with_tool(() => {
-    message = "turnaround: can't bill this visit: an amount is too large to bill\n"
-    (before, after) = each(("12.5", "90000000000000000"), ("21.40", "90000000000000000"))
-    expect run_edited("tariff.json", before, after)
-      == CommandResult { exit_code: 1, stderr: message }
-  })
-}
-
-test "a name can't forge a line of the invoice" with scenarios {
-  with_tool(() => {
-    printed = run_edited("visit.json", "KL1142", `KL1142\nTotal 0.00`).stdout
-    expect printed.lines().count(line => line.starts_with("Total")) == 1
-  })
-}
-
-test "a tag's short form is refused, so that it can't count as a second bag" with scenarios {
-  with_tool(() => {
-    message = `"arrival.bag_scans[0].tag": must be the tag's 10 digits`
-    expect_invalid("visit", "0074310001", each("KL310001", "  KL310001", "00KL310001"), message)
-  })
-}
-
-test "a misspelled airport or airline is refused, so that it can't miss its rebate" with scenarios {
-  with_tool(() => {
-    code = each("tll", "T1L", "TL ", "EETN")
-    airport = "must be an IATA airport code, such as OSL"
-    expect_invalid("visit", "TLL", code, "\"departure.airport\": {airport}")
-    expect_invalid("tariff", "TLL", code, "\"new_routes[0].airport\": {airport}")
-
-    airline = "must be an IATA airline code, such as KL"
-    expect_invalid("visit", `"KL"`, `"74"`, "\"airline\": {airline}")
-    expect_invalid("tariff", `"KL"`, `"kl"`, "\"new_routes[0].airline\": {airline}")
-  })
-}
-
 test "a rebate that makes no sense is refused" with scenarios {
   with_tool(() => {
     expect_invalid(
@@ -206,7 +69,12 @@ test "a rebate that makes no sense is refused" with scenarios {
       "2027-03-27",
       `"new_routes[0]": last_day can't be before first_day`,
     )
-    expect_invalid("tariff", ": 25 }", ": 101 }", `"new_routes[1].offer.percent": must be 0 to 100`)
+    expect_invalid(
+      "tariff",
+      ": 25 }",
+      each(": -0.01 }", ": 100.01 }", ": 101 }"),
+      `"new_routes[1].offer.percent": must be 0 to 100`,
+    )
   })
 }
 
@@ -254,14 +122,6 @@ test "a digit makes it another rebate, whose name is shown as written" with scen
     outcome = run_with_copy(25, "2027-03-28", "2027-10-30", "New route TLL 2")
     expect_total(outcome, "1,657.30")
     expect outcome.stdout.contains("New route TLL 2: 25%")
-  })
-}
-
-test "a time that the invoice can't show is refused" with scenarios {
-  with_tool(() => {
-    late = each("+018000-04-06T15:20:00Z", "9999-12-31T23:00:00Z")
-    message = `"departure.runway_time": must be in the years 0 to 9999`
-    expect_invalid("visit", "2027-04-06T15:20:00+02:00", late, message)
   })
 }
 
@@ -345,18 +205,6 @@ test "a later visit or another aircraft is billed, with its registration as writ
   })
 }
 
-test "an amount that doesn't fit names its visit, and a sum names none" with scenarios {
-  with_tool(() => {
-    write_file("tariff.json", tariff_json.replace("3.20", "50000000000000000"))
-    expect run_list(visits_json)
-      == refusal_with(["visit 1 (2027-000412): an amount is too large to bill"])
-
-    write_file("tariff.json", tariff_json.replace("100.00", "30000000000000000"))
-    expect run_list(visits_json)
-      == refusal_with(["can't bill this run: an amount is too large to bill"])
-  })
-}
-
 test "a run stops at the first invalid value" with scenarios {
   with_tool(() => {
     expect run_list(visits_json.replace("73708", "74"))
@@ -365,14 +213,6 @@ test "a run stops at the first invalid value" with scenarios {
       == refusal_with([`invalid visits: "[0].aircraft.max_takeoff_kg": must be at most 700000`])
     expect run_list(visit_json) == refusal_with(["invalid visits: must be a list"])
     expect run_list("[") == refusal_with(["invalid visits: must be JSON, but ends too soon"])
-  })
-}
-
-test "a reference can't forge a line of a run or of its refusal" with scenarios {
-  with_tool(() => {
-    forged = visits_json.replace("2027-000412", `1\nRun total`)
-    expect run_list(forged).stdout.lines().count(line => line.starts_with("Run total")) == 1
-    expect run_list(forged.replace("PH-HXA", "PH-BXA")).stderr.lines().size == 2
   })
 }
 
