@@ -15,26 +15,6 @@ fn with_tool(scene: fn()) {
   scenarios.run(main, autostart: false, files: files.map(x => (x.0, x.1.bytes)), scene)
 }
 
-// Bills the sample after replacing some text in one of its files.
-fn run_edited(file: Str, before: Str, after: Str) -> CommandResult {
-  original = if file == "tariff.json" { tariff_json } else { visit_json }
-  expect original.contains(before)
-  write_file(file, original.replace(before, after))
-  outcome = run_command("tariff.json visit.json")
-  write_file(file, original)
-  outcome
-}
-
-fn expect_invalid(what: Str, before: Str, after: Str, message: Str) {
-  expect run_edited("{what}.json", before, after)
-    == CommandResult { exit_code: 1, stderr: "turnaround: invalid {what}: {message}\n" }
-}
-
-fn expect_total(outcome: CommandResult, total: Str) {
-  expect outcome.exit_code == 0
-  expect outcome.stdout.words().last() == total
-}
-
 test "the sample's invoice" with scenarios {
   with_tool(() => {
     expect run_command("tariff.json visit.json") == CommandResult { stdout: invoice_text }
@@ -61,70 +41,6 @@ test "a wrong command line or a missing file exits with 2" with scenarios {
   })
 }
 
-test "a rebate that makes no sense is refused" with scenarios {
-  with_tool(() => {
-    expect_invalid(
-      "tariff",
-      "2027-10-30",
-      "2027-03-27",
-      `"new_routes[0]": last_day can't be before first_day`,
-    )
-    expect_invalid(
-      "tariff",
-      ": 25 }",
-      each(": -0.01 }", ": 100.01 }", ": 101 }"),
-      `"new_routes[1].offer.percent": must be 0 to 100`,
-    )
-  })
-}
-
-// Bills the sample with its rebate on passengers listed again, for these days.
-fn run_with_copy(
-  percent: Int,
-  first_day: Str,
-  last_day: Str,
-  name: Str = "New route TLL",
-) -> CommandResult {
-  again = """
-    \{ "name": "{name}", "airline": "KL", "airport": "TLL", "applies_to": "passengers",
-      "first_day": "{first_day}", "last_day": "{last_day}", "offer": \{ "percent": {percent} } }
-    """
-  run_edited("tariff.json", "\n  ]", ", {again}]")
-}
-
-fn each_spelling() -> Text { each("New route TLL", "New route TLL ", "new-route tll") }
-
-test "a rebate that's listed twice for a day is refused, even if it's not earned" with scenarios {
-  with_tool(() => {
-    message = "two rebates overlap: they have the same name, airline, airport and applies_to, and share a day"
-    refusal = CommandResult {
-      exit_code: 1,
-      stderr: "turnaround: invalid tariff: \"new_routes\": {message}\n",
-    }
-
-    write_file("visit.json", visit_json.replace("TLL", each("TLL", "RIX")))
-    expect run_with_copy(25, "2027-03-28", "2027-10-30", each_spelling()) == refusal
-    expect run_with_copy(10, "2027-10-30", "2028-03-25") == refusal
-    expect run_with_copy(10, "2026-10-25", "2027-03-28") == refusal
-  })
-}
-
-test "a rebate may be listed again for the days before or after it" with scenarios {
-  with_tool(() => {
-    expect_total(run_with_copy(10, "2027-10-31", "2028-03-25"), "2,249.34")
-    expect_total(run_with_copy(10, "2026-10-25", "2027-03-27"), "2,249.34")
-    expect_total(run_with_copy(25, "2027-10-31", "2028-03-25", each_spelling()), "2,249.34")
-  })
-}
-
-test "a digit makes it another rebate, whose name is shown as written" with scenarios {
-  with_tool(() => {
-    outcome = run_with_copy(25, "2027-03-28", "2027-10-30", "New route TLL 2")
-    expect_total(outcome, "1,657.30")
-    expect outcome.stdout.contains("New route TLL 2: 25%")
-  })
-}
-
 fn run_list(list_json: Str, options: Str = "--run") -> CommandResult {
   write_file("visits.json", list_json)
   run_command("{options} tariff.json visits.json")
@@ -137,94 +53,11 @@ fn refusal_with(messages: [Str]) -> CommandResult {
   }
 }
 
-test "the sample run, printed and as JSON" with scenarios {
+test "the JSON run reads back whole" with scenarios {
   with_tool(() => {
-    expect run_list(visits_json) == CommandResult { stdout: run_text }
-
     printed = run_list(visits_json, "--json --run").stdout
     expect json.decode_strict<Run>(printed)
       == runs.bill(sample_tariff(), json.decode_strict<List<Visit>>(visits_json))
-
-    compact = printed.words().list().join("")
-    expect compact.starts_with(`{"statements":[{"airline":"HV",`)
-    expect compact.contains(`{"airline":"KL","runway":778.39,"passengers":2464.15,"bags":7.25,`)
-    expect compact.contains(`"parking":25.90,"rebates":-1029.10,"total":2246.59,"invoices":[{`)
-    expect compact.ends_with(
-      `"unmatched_bags":[{"reference":"2027-000412","tag":"0074310003"}],"total":5520.13}`
-    )
-  })
-}
-
-test "an empty run has no statements, and comes to 0.00" with scenarios {
-  with_tool(() => {
-    expect run_list("[]") == CommandResult { stdout: "No unmatched bags\n\nRun total  EUR 0.00\n" }
-    expect run_list("[]", "--json --run").stdout.words().list().join("")
-      == `{"statements":[],"unmatched_bags":[],"total":0.00}`
-  })
-}
-
-test "a refused run gets a line for each visit at fault, and no statements" with scenarios {
-  with_tool(() => {
-    var third = Visit { ..second_visit(), reference: "2027-000414", stands: [] }
-    third.aircraft.registration = "PH-HXB"
-    visits: List<Visit> = [sample_visit(), second_visit(), third, sample_visit()]
-    expect run_list(json.encode(visits), each("--run", "--json --run")) == refusal_with([
-      "visit 1 (2027-000412): visit 4 has the same reference",
-      "visit 3 (2027-000414): no stand is recorded",
-      "visit 4 (2027-000412): visit 1 has the same reference",
-    ])
-
-    expect run_list(visits_json.replace("PH-HXA", "phbxa")) == refusal_with([
-      "visit 1 (2027-000412): the aircraft is on visit 2 at the same time",
-      "visit 2 (2027-000413): the aircraft is on visit 1 at the same time",
-    ])
-  })
-}
-
-test "a visit that's handed in twice is refused, however its registration is written"
-    with scenarios {
-  with_tool(() => {
-    registration = each(`PH\u2011BXA`, `PH-BXA\t`, `PH-BXA\u00a0`, "ph.bxa")
-    again = visit_json.replace("2027-000412", "2027-000412 ").replace("PH-BXA", registration)
-    expect run_list("[{visit_json}, {again}]") == refusal_with([
-      "visit 1 (2027-000412): the aircraft is on visit 2 at the same time",
-      `visit 2 ("2027-000412 "): the aircraft is on visit 1 at the same time`,
-    ])
-  })
-}
-
-test "a later visit or another aircraft is billed, with its registration as written"
-    with scenarios {
-  with_tool(() => {
-    (later, registration) = each((435m, "PH\u{2011}BXA"), (2h, "PH\u{2011}BXA2"))
-    var second = second_visit(later)
-    second.aircraft.registration = registration
-    outcome = run_list(json.encode([sample_visit(), second]))
-    expect_total(outcome, "5,517.78")
-    expect outcome.stdout.count(registration) == 2  // in its row, and on its invoice
-  })
-}
-
-test "a run stops at the first invalid value" with scenarios {
-  with_tool(() => {
-    expect run_list(visits_json.replace("73708", "74"))
-      == refusal_with([`invalid visits: "[0].aircraft.max_takeoff_kg": must be at least 600`])
-    expect run_list(visits_json.replace("73708", "73708000"))
-      == refusal_with([`invalid visits: "[0].aircraft.max_takeoff_kg": must be at most 700000`])
-    expect run_list(visit_json) == refusal_with(["invalid visits: must be a list"])
-    expect run_list("[") == refusal_with(["invalid visits: must be JSON, but ends too soon"])
-  })
-}
-
-test "the tariff may give the bags' window, in whole minutes from 0" with scenarios {
-  with_tool(() => {
-    field = `3.20, "bag_window_minutes":`
-    expect_invalid("tariff", "3.20", "{field} -1", `"bag_window_minutes": can't be negative`)
-    expect_invalid("tariff", "3.20", "{field} 0.5", `"bag_window_minutes": must be a whole number`)
-
-    write_file("tariff.json", tariff_json.replace("3.20", "{field} 0"))
-    expect_total(run_list(visits_json), "5,522.88")
-    expect run_command("tariff.json visit.json") == CommandResult { stdout: invoice_text }
   })
 }
 

@@ -54,6 +54,13 @@ pub fn without_field(document: Str, path: Str) -> Text {
   json.pretty(tree.json())
 }
 
+// Adds an item to the end of the list at `path`.
+pub fn with_item(document: Str, path: Str, item: Str) -> Text {
+  var tree = parse(document)
+  expect tree.push_at(steps(path), parse(item))
+  json.pretty(tree.json())
+}
+
 pub fn tariff_with(path: Str, value: Str) -> Text { with_field(tariff_json, path, value) }
 pub fn visit_with(path: Str, value: Str) -> Text { with_field(visit_json, path, value) }
 
@@ -78,3 +85,6 @@ pub fn total_of(outcome: CommandResult) -> Text {
   expect outcome.exit_code == 0
   outcome.stdout.words().last() else panic("something was printed")
 }
+
+// The text without any spaces or line breaks, for looking into JSON.
+pub fn compact(written: Str) -> Text { written.words().list().join("") }
