@@ -1,14 +1,10 @@
 // These tests run the real command on a simulated machine.
 import json
 import server/scenarios { CommandResult, run_command, write_file }
-import ./invoice { Invoice }
-import ./money
-import ./runs { Run }
 import ./samples {
   busy_visits, invoice_json, invoice_text, run_text, sample_tariff, sample_visit, second_visit,
   tariff_json, visit_json, visits_json,
 }
-import ./billing
 
 fn with_tool(scene: fn()) {
   files = [("tariff.json", tariff_json), ("visit.json", visit_json)]
@@ -19,17 +15,6 @@ test "the sample's invoice" with scenarios {
   with_tool(() => {
     expect run_command("tariff.json visit.json") == CommandResult { stdout: invoice_text }
     expect run_command("--json tariff.json visit.json") == CommandResult { stdout: invoice_json }
-  })
-}
-
-test "the JSON invoice reads back whole, but not once an amount has been changed" with scenarios {
-  with_tool(() => {
-    printed = run_command("--json tariff.json visit.json").stdout
-    expect json.parse(printed).at("total").decode<money.Euro>() == 2249.34
-    expect json.decode_strict<Invoice>(printed) == billing.bill(sample_tariff(), sample_visit())
-
-    amount = each("37.93", "-592.04", "2249.34")
-    expect json.try_decode<Invoice>(printed.replace(amount, "1.00")) is none
   })
 }
 
@@ -51,14 +36,6 @@ fn refusal_with(messages: [Str]) -> CommandResult {
     exit_code: 1,
     stderr: messages.map(message => "turnaround: {message}\n").join(""),
   }
-}
-
-test "the JSON run reads back whole" with scenarios {
-  with_tool(() => {
-    printed = run_list(visits_json, "--json --run").stdout
-    expect json.decode_strict<Run>(printed)
-      == runs.bill(sample_tariff(), json.decode_strict<List<Visit>>(visits_json))
-  })
 }
 
 fn offer_volume_rebate(terms: Str) {
@@ -136,7 +113,7 @@ test "a statement that earns no volume rebate is the same to the byte" with scen
   })
 }
 
-test "a volume rebate in JSON reads back, but not once its basis has been changed" with scenarios {
+test "a volume rebate in JSON has its basis, between rebates and total" with scenarios {
   with_tool(() => {
     printed = run_with_volume_rebate(1, "150.00", "--json --run")
     expect printed.words()
@@ -146,7 +123,5 @@ test "a volume rebate in JSON reads back, but not once its basis has been change
         `"rebates":-3087.30,"volume_rebate":{"visits":2,"per_visit":150.00,`
           + `"limited_visits":0,"limited_to":0.00,"amount":-300.00},"total":6428.02,`
       )
-    expect turnaround.run_to_json(json.decode_strict<Run>(printed)) == printed
-    expect json.try_decode<Run>(printed.replace("150.00", "151.00")) is none
   })
 }

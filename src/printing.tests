@@ -1,7 +1,6 @@
 // Checks a printed invoice as an airline would, from the page alone.
 import ./bags { BagCounts }
 import ./billing { bill }
-import ./invoice { Invoice }
 import ./model { World }
 import ./samples { invoice_json, invoice_text, sample_tariff, sample_visit, visit_json }
 import ./tariff { RouteRebate }
@@ -39,7 +38,7 @@ fn work_out(label: Str, basis: Str) -> Int {
 }
 
 // Works out every line, subtotal and total again, and returns the total.
-fn audit(printed: Str) -> Int {
+pub fn audit(printed: Str) -> Int {
   var subtotal = 0, total = 0, stated_totals = List<Int?>()
   for row in printed.lines() {
     cells = row.split_text("  ").map(cell => cell.trim()).filter(cell => not cell.is_empty())
@@ -86,40 +85,6 @@ test "a rebate shows all of the passengers, and what earlier rebates have left" 
   expect audit(printed) == 47_323
 }
 
-test "the JSON holds the whole invoice" (world: World) {
-  billed = world.invoice()
-  expect json.decode_strict<Invoice>(to_json(billed)) == billed
-}
-
-test "an earlier invoice still opens, even if its weight would now be refused" {
-  earlier = json.decode_strict<Invoice>(invoice_json.replace("73708", "74"))
-  expect to_text(earlier).contains("certified 74 kg")
-}
-
-// As the library wrote it before a weight or a passenger count had an upper limit.
-const before_limits: Str = embed "saved/before_limits.json"
-
-test "an earlier invoice or run still opens, even if it's too heavy and too full to be billed now" {
-  earlier = json.decode_strict<Invoice>(before_limits)
-  expect to_json(earlier) == before_limits
-  expect audit(to_text(earlier)) == 94_232_354
-
-  run = json.decode_strict<Run>("""
-    \{ "statements": [\{ "airline": "KL", "runway": 775316.03, "passengers": 188900.95,
-      "bags": 10.00, "parking": 25797.80, "rebates": -47701.24, "total": 942323.54,
-      "invoices": [{before_limits}] }], "unmatched_bags": [], "total": 942323.54 }
-    """)
-  expect run_to_text(run).contains(to_text(earlier))
-}
-
-test "an earlier invoice without runway times still opens, and is printed as it was" {
-  without_times = invoice_json.lines().filter(line => not line.contains("runway_time"))
-  earlier = json.decode_strict<Invoice>(without_times.join("\n"))
-  expect to_json(earlier).lines() == without_times
-  expect to_text(earlier).lines() == invoice_text.lines()
-    .filter(line => not line.contains("landed") and not line.contains("took off"))
-}
-
 test "a runway time is printed by the Dutch clock, and is in UTC in the JSON" {
   var records = json.decode_strict<Visit>(visit_json.replace("2027-04-06", "2027-01-06"))
   records.arrival.runway_time += 250ms
@@ -134,5 +99,4 @@ test "bags that a later flight pays for get a line of 0.00, if there are any" {
   printed = to_text(billed)
   expect printed.count("later flight") == 1 and printed.contains(" 2 billed to a later flight ")
   expect audit(printed) == 223_934
-  expect json.decode_strict<Invoice>(to_json(billed)) == billed
 }

@@ -1,11 +1,9 @@
 // Compares a run with a slow, plain model of the rules for bags and rebates across visits. Tags and
 // times are few, so that ties, shared tags and gaps of exactly the window are common.
-import json
 import random
 import ./billing
 import ./invoice { Invoice, Section }
 import ./money { Euro }
-import ./printing
 import ./runs { Run }
 import ./samples { sample_tariff, sample_visit }
 import ./tariff { RouteRebate, Tariff, VolumeTerms }
@@ -20,7 +18,7 @@ data Call { carrier: Carrier, lands: Minutes, lingers: Minutes, inbound: Scans, 
 
 type Calls = List<Call> where it.size <= 8
 
-data Month { window: Minutes, calls: Calls }
+pub type Month { window: Minutes, calls: Calls }
 
 // By character code, 10 comes before 8.
 fn reference(call: Int) -> Text { "{8 + call}" }
@@ -140,6 +138,11 @@ fn Month.to_visits(self) -> List<Visit> {
   })
 }
 
+// A run for other tests to look at.
+pub fn Month.run(self, volume_rebate: VolumeTerms?) -> Run {
+  runs.bill(Tariff { ..@to_tariff(), volume_rebate }, @to_visits())
+}
+
 fn only_invoice(run: Run, records: Visit) -> Invoice {
   found = run.statements.flat_map(statement => {
     statement.invoices
@@ -247,9 +250,4 @@ test "each airline's volume rebate agrees with a plain model" (
         == earned.count(cents => cents < hundreds * 10_000)
     }
   }
-}
-
-test "the JSON holds the whole run" (month: Month, volume_rebate: VolumeTerms?) {
-  run = runs.bill(Tariff { ..month.to_tariff(), volume_rebate }, month.to_visits())
-  expect json.decode_strict<Run>(printing.run_to_json(run)) == run
 }
