@@ -1,5 +1,5 @@
 import ./printing
-import ./samples { sample_tariff, sample_visit, second_visit }
+import ./samples { sample_after, sample_tariff, sample_visit, second_visit }
 import ./tariff { RouteRebate }
 import ./visit { BagTag, Scan }
 
@@ -57,6 +57,26 @@ test "beyond the window, a tag is another bag" {
   run = bill(Tariff { ..sample_tariff(), bag_window_minutes: each(554, 0) }, changing_aircraft())
   expect run.totals() == (2249.34, 3273.54)
   expect run.unmatched_bags == [left_behind()]
+}
+
+// A copy of the sample, with all of its scans, and then the sample.
+fn with_copy(later: Duration) -> Run {
+  again = Visit { ..sample_after(later), reference: "2027-000414" }
+  bill(sample_tariff(), [again, sample_visit()])
+}
+
+test "a tag is unmatched once for each of its bags that never leaves" {
+  on_copy = UnmatchedBag { ..left_behind(), reference: "2027-000414" }
+
+  two_bags = with_copy(72h)
+  expect two_bags.unmatched_bags == [left_behind(), on_copy]
+  expect two_bags.total == 4498.68
+
+  one_bag = with_copy(24h)
+  expect one_bag.unmatched_bags == [on_copy]
+  expect one_bag.statements[0].invoices[0].heading.reference == "2027-000412"
+  expect one_bag.statements[0].invoices[0].total == 2242.54
+  expect one_bag.total == 4491.88
 }
 
 test "the window is two days if the tariff leaves it out" {

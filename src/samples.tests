@@ -16,13 +16,9 @@ pub fn sample_visit() -> Visit { json.decode_strict<Visit>(visit_json) }
 
 pub fn moment(text: Str) -> Moment { time.parse(text) else panic("that's a time") }
 
-// A copy of the sample for another airline and aircraft, with every time moved and only these
-// scans.
-pub fn second_visit(later: Duration = 2h, inbound: [Scan] = [], outbound: [Scan] = []) -> Visit {
-  var records = Visit { ..sample_visit(), reference: "2027-000413", airline: "HV" }
-  records.aircraft.registration = "PH-HXA"
-  records.arrival.bag_scans = inbound
-  records.departure.bag_scans = outbound
+// The sample, with every time moved.
+pub fn sample_after(later: Duration) -> Visit {
+  var records = sample_visit()
   records.arrival.runway_time += later
   records.departure.runway_time += later
   for edit stay in records.stands {
@@ -30,6 +26,16 @@ pub fn second_visit(later: Duration = 2h, inbound: [Scan] = [], outbound: [Scan]
     stay.off_blocks += later
   }
 
+  records
+}
+
+// A copy of the sample for another airline and aircraft, with every time moved and only these
+// scans.
+pub fn second_visit(later: Duration = 2h, inbound: [Scan] = [], outbound: [Scan] = []) -> Visit {
+  var records = Visit { ..sample_after(later), reference: "2027-000413", airline: "HV" }
+  records.aircraft.registration = "PH-HXA"
+  records.arrival.bag_scans = inbound
+  records.departure.bag_scans = outbound
   records
 }
 

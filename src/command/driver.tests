@@ -86,5 +86,10 @@ pub fn total_of(outcome: CommandResult) -> Text {
   outcome.stdout.words().last() else panic("something was printed")
 }
 
+// What was printed, with one space between its columns and none around them.
+pub fn rows_of(printed: Str) -> Text {
+  printed.lines().map(line => line.words().list().join(" ")).join("\n")
+}
+
 // The text without any spaces or line breaks, for looking into JSON.
 pub fn compact(written: Str) -> Text { written.words().list().join("") }

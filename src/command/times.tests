@@ -27,6 +27,28 @@ test "a time that the invoice can't show is refused" with scenarios {
     == refusal("invalid visit: {quoted(path)}: must be in the years 0 to 9999")
 }
 
+test "a time before 1996 is shown by the summer-time rule that has held since" with scenarios {
+  outcome = bill(visit: visit_json.replace("2027-04-06", "1990-10-06"))
+  expect outcome.stdout.contains(" landed 1990-10-06 08:05:00 CEST\n")
+  expect total_of(outcome) == "3,278.44"
+}
+
+test "less than a microsecond doesn't count toward parking" with scenarios {
+  (clock, minutes, total) =
+    each(("14:14:00.0000009", 360, "2,223.44"), ("14:14:00.000001", 361, "2,249.34"))
+  outcome = bill(visit: moved("stands[2].off_blocks", clock))
+  expect outcome.stdout.contains(" parked {minutes} min,")
+  expect total_of(outcome) == total
+}
+
+test "less than a microsecond doesn't count toward a taxi, and isn't shown" with scenarios {
+  outcome = bill(visit: moved("departure.runway_time", "16:36:00.0000009"))
+  expect outcome.stdout.contains(" took off 2027-04-06 16:36:00 CEST\n")
+  expect total_of(outcome) == "2,249.34"
+  expect bill(visit: moved("departure.runway_time", "16:36:00.000001"))
+    == refusal("can't bill this visit: taxi out took 91 minutes (limit 90): a stay may be missing")
+}
+
 test "records that disagree get no invoice" with scenarios {
   (path, clock, reason) = each(
     ("departure.runway_time", "07:20:00", "the take-off isn't after the landing"),

@@ -2,7 +2,7 @@
 import json
 import server/scenarios { CommandResult }
 import ../samples { busy_visits, invoice_json, invoice_text, tariff_json }
-import ./driver { bill, bill_run, compact, refusal, tariff_with }
+import ./driver { bill, bill_run, compact, refusal, rows_of, tariff_with }
 
 fn offering(after_visits: Int, per_visit: Str = "150.00") -> Text {
   tariff_with("volume_rebate", "\{\"after_visits\": {after_visits}, \"per_visit\": {per_visit}}")
@@ -56,8 +56,7 @@ test "a volume rebate is printed with its basis, between Rebates and Total" with
     (1, "0.00", "2 visits x 0.00 0.00", "6,728.02", "9,996.46"),
     (1, "1000", "2 visits x 1,000.00, {limit} -682.66", "6,045.36", "9,313.80"),
   )
-  printed = busy_run(offering(after_visits, per_visit))
-  rows = printed.lines().map(line => line.words().list().join(" ")).join("\n")
+  rows = rows_of(busy_run(offering(after_visits, per_visit)))
   expect rows.contains("\nRebates -3,087.30\nVolume rebate {rebate}\nTotal {total}\n")
   expect rows.count("Volume rebate") == 1
   expect rows.ends_with("Run total EUR {run_total}")
