@@ -23,9 +23,7 @@ pub fn bill(prices: Tariff, records: Visit) -> Invoice fails Contradiction | Too
   // These carry the claims in src/billing.stet over to this function.
   claim succeeds == (billing.bill(prices, records) succeeds)
   claim if succeeds { result == billing.bill(prices, records) }
-  claim (fails Contradiction(_))
-    == not (visit.is_possible(records)
-      and visit.taxis_within(records, prices.parking.max_taxi_minutes))
+  claim (fails Contradiction(_)) == not billing.is_consistent(prices, records)
   claim never panics except [dutch_time.netherlands]
 
   billing.bill(prices, records)
