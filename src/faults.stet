@@ -1,8 +1,9 @@
 // Finds every visit that keeps a run from being billed, so that all can be mended in one go.
 import ./billing
+import ./matching { NameKey, name_key }
 import ./money { TooLarge }
 import ./tariff { Tariff }
-import ./visit { Contradiction, Name, NameKey, Visit, name_key }
+import ./visit { Contradiction, Name, Visit }
 
 // A visit's position in the run's list.
 pub type Place = Int where it >= 1

@@ -1,5 +1,6 @@
 // The charge for parking. One clock runs from the first on-blocks to the last off-blocks, and keeps
 // running under tow, so a visit gets its free time once.
+import ./durations
 import ./invoice { Section }
 import ./lines { Line, Parking, Tonnes }
 import ./money { Count }
@@ -47,7 +48,7 @@ fn measure(stays: [Stay], tonnes: Tonnes, rates: ParkingRates) -> Parking {
 
   first = stays.min_by(stay => stay.on_blocks) else never
   last = stays.max_by(stay => stay.off_blocks) else never
-  minutes = visit.started_minutes(last.off_blocks - first.on_blocks)
+  minutes = durations.started_minutes(last.off_blocks - first.on_blocks)
 
   Parking {
     from: first.on_blocks,

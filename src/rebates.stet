@@ -3,8 +3,9 @@ import time
 import ./dutch_time
 import ./invoice { Section }
 import ./lines
+import ./matching { name_key }
 import ./tariff { ChargeKind, RouteRebate }
-import ./visit { AirlineCode, AirportCode, Flight, PassengerCounts, name_key }
+import ./visit { AirlineCode, AirportCode, Flight, PassengerCounts }
 
 // The rebates for an airline's flight to or from an airport on a day, in the tariff's order.
 pub spec fn due(

@@ -1,9 +1,10 @@
 // The airport's prices.
 import json { Json }
 import time
+import ./matching { NameKey, name_key }
 import ./money { Count, Percent, Price }
 import ./noise { NoiseTariff }
-import ./visit { AirlineCode, AirportCode, Name, NameKey, name_key }
+import ./visit { AirlineCode, AirportCode, Name }
 
 pub data Tariff {
   name: Name,

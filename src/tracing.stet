@@ -2,6 +2,7 @@
 part tracing_rules, proofs/tracing
 
 import ./bags { BagCounts }
+import ./durations
 import ./money { Count }
 import ./visit { BagTag, Flight, Name, Visit }
 
@@ -173,7 +174,7 @@ fn sightings_on(flight: Flight, at: Size, is_arrival: Bool) -> List<Sighting> {
 fn Sighting.continues(self, before: Sighting, window_minutes: Count) -> Bool {
   if @tag != before.tag or (@is_arrival and not before.is_arrival) { return false }
   @visit == before.visit
-    or visit.started_minutes(@runway_time - before.runway_time) <= window_minutes
+    or durations.started_minutes(@runway_time - before.runway_time) <= window_minutes
 }
 
 fn split_into_bags(sightings: [Sighting], window_minutes: Count) -> List<[Sighting]> {

@@ -1,6 +1,7 @@
 // What the billing office has gathered about one visit of one aircraft.
 import json { Json }
 import time
+import ./durations
 import ./money { Count }
 
 // Codes are compared as text, so each has only one spelling. Any other would miss its rebates.
@@ -19,29 +20,6 @@ fn is_airport_code(text: Str) -> Bool {
 }
 
 pub type Name = Text where not it.is_blank(), "can't be blank"
-
-// Two names match if their keys are equal. A key has just the letters A to Z, as capitals, and the
-// digits, since any other difference may be one that nobody can see.
-pub type NameKey = List<u8>
-
-pub fn name_key(written: Str) -> NameKey {
-  written.bytes.map(byte => byte.upper_ascii()).filter(byte => byte is 'A'..='Z' | '0'..='9')
-}
-
-// Spacing and punctuation can be put in or left out anywhere.
-pub proof fn marks_change_no_key(written: Str, plain: Str, from: Size, until: Size) {
-  require from <= until <= written.size
-  require written.bytes[from..until].all(byte => byte is not 'A'..='Z' | 'a'..='z' | '0'..='9')
-  require plain.bytes == written.bytes[..from] + written.bytes[until..]
-
-  claim name_key(written) == name_key(plain)
-}
-
-pub proof fn case_changes_no_key(one: Str, other: Str) {
-  require one.equals_no_case_ascii(other)
-
-  claim name_key(one) == name_key(other)
-}
 
 // A maximum take-off weight. Anything lighter was probably given in tonnes, or heavier in grams.
 pub type Kilograms = Int
@@ -89,7 +67,7 @@ pub data PassengerCounts { local: Count, transfer: Count }
 
 pub fn PassengerCounts.total(self) -> i128 { i128(@local) + @transfer }
 
-// PassengerCounts has no limit itself, so that invoices from before this one can still be read.
+// PassengerCounts has no limit itself, since a saved invoice may be older than this limit.
 pub type FlightPassengers = PassengerCounts
   where it.local + it.transfer <= 1000, "must be at most 1000, local and transfer together"
 
@@ -194,14 +172,12 @@ internal fn Visit.long_taxi(self, limit: Count) -> Contradiction? {
   claim (result is none) == taxis_within(self, limit)
 
   first = @stands.min_by(stay => stay.on_blocks) else never
-  taxi_in = started_minutes(first.on_blocks - @arrival.runway_time)
+  taxi_in = durations.started_minutes(first.on_blocks - @arrival.runway_time)
   if taxi_in > limit { return :taxi_in_too_long(taxi_in, limit) }
 
   last = @stands.max_by(stay => stay.off_blocks) else never
-  taxi_out = started_minutes(@departure.runway_time - last.off_blocks)
+  taxi_out = durations.started_minutes(@departure.runway_time - last.off_blocks)
   if taxi_out > limit { return :taxi_out_too_long(taxi_out, limit) }
 
   none
 }
-
-pub fn started_minutes(elapsed: Duration) -> Int { elapsed.micros().ceil_div(60_000_000) }

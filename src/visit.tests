@@ -29,15 +29,6 @@ test "a tag is ten digits" {
   expect BagTag.of(each("", "074310001", "00074310001", "0074310001 ", "٠٠٧٤٣")) is none
 }
 
-test "a name's key has its letters A to Z as capitals, its digits, and nothing else in Unicode" {
-  var every_char = ""
-  for code in 0..=0x10FFFF {
-    if Char.of(u32(code)) is some(char) { every_char.push_char(char) }
-  }
-
-  expect name_key(every_char) == (digits + capitals + capitals).bytes
-}
-
 // A visit from minute 10 to minute 20, with these stays.
 fn contradiction_in(stays: [(Int, Int)]) -> Contradiction? {
   var records = sample_visit()
