@@ -4,6 +4,7 @@ pub module
 
 import json
 import ./src/billing
+import ./src/contradictions
 import ./src/dutch_time
 import ./src/faults
 import ./src/invoice
@@ -123,7 +124,7 @@ pub type Percent = money.Percent
 pub type Count = money.Count
 
 // Why a visit wasn't billed.
-pub type Contradiction = visit.Contradiction
+pub type Contradiction = contradictions.Contradiction
 pub type TooLarge = money.TooLarge
 
 // Why a run wasn't billed.

@@ -4,6 +4,7 @@ part billing_rules
 
 import time
 import ./bags { BagCounts }
+import ./contradictions { Contradiction }
 import ./dutch_time
 import ./invoice { FlightBill, Heading, Invoice, Section }
 import ./lines { Tonnes }
@@ -16,7 +17,7 @@ import ./runway
 import ./tariff { FlightRates, RouteRebate, Tariff }
 import ./visit { AirlineCode, Flight, Kilograms, Visit }
 
-// Fails with a `visit.Contradiction` if the records disagree, or with `money.TooLarge`.
+// Fails with a `Contradiction` if the records disagree, or with `money.TooLarge`.
 pub fn bill(prices: Tariff, records: Visit) -> Invoice uses nothing {
   // Bags are charged by the tag, and not by the scan.
   spec tags = bags.identify(records.arrival.bag_scans, records.departure.bag_scans)
@@ -31,11 +32,12 @@ pub fn bill(prices: Tariff, records: Visit) -> Invoice uses nothing {
   claim succeeds
     == (is_consistent(prices, records) and (bill_with_bags(prices, records, handled) succeeds))
   claim if succeeds { result == bill_with_bags(prices, records, handled) }
-  claim (fails visit.Contradiction(_)) == not is_consistent(prices, records)
+  claim (fails Contradiction(_)) == not is_consistent(prices, records)
   claim never panics except [dutch_time.netherlands]
 
-  if records.contradiction() is some(contradiction) { fail contradiction }
-  if records.long_taxi(prices.parking.max_taxi_minutes) is some(too_long) { fail too_long }
+  if contradictions.find(records, prices.parking.max_taxi_minutes) is some(contradiction) {
+    fail contradiction
+  }
 
   found = bags.identify(records.arrival.bag_scans, records.departure.bag_scans)
   bill_with_bags(prices, records, found.counts())

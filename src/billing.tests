@@ -9,12 +9,6 @@ test "arrival and departure are priced separately" {
   expect billed.departure.runway.charges[0].amount == 388.50
 }
 
-test "a take-off has to come after the landing" {
-  var records = sample_visit()
-  records.departure.runway_time = records.arrival.runway_time - each(0s, 1h)
-  expect bill(sample_tariff(), records) fails visit.Contradiction.departs_before_arrival
-}
-
 test "an amount that doesn't fit is refused" {
   var prices = sample_tariff()
   prices.arrival.per_tonne = 90_000_000_000_000_000
@@ -52,83 +46,6 @@ test "local and transferring passengers have their own rates on each flight" {
   billed = bill(sample_tariff(), sample_visit())
   expect billed.arrival.passengers.charges.map(line => line.amount) == [96.00, 0.00]
   expect billed.departure.passengers.charges.map(line => line.amount) == [1883.20, 484.95]
-}
-
-test "a visit without a stand is refused, and not taken to have parked for free" {
-  expect bill(sample_tariff(), Visit {
-    ..sample_visit(),
-    stands: [],
-  }) fails visit.Contradiction.no_stand
-}
-
-test "a stay that's listed twice is refused, even if it took no time" {
-  var records = sample_visit()
-  records.stands[0].off_blocks = records.stands[0].on_blocks + each(0s, 1h)
-  expect bill(sample_tariff(), records) succeeds
-  records.stands.push(records.stands[0])
-  expect bill(sample_tariff(), records) fails visit.Contradiction.stays_overlap("D7", "D7")
-}
-
-fn with_longest_taxi(minutes: money.Count) -> Tariff {
-  var prices = sample_tariff()
-  prices.parking.max_taxi_minutes = minutes
-  prices
-}
-
-test "a visit without its first stay is refused, unless the tariff allows so long a taxi" {
-  var records = sample_visit()
-  _ = records.stands.remove(0)
-  expect bill(sample_tariff(), records) fails visit.Contradiction.taxi_in_too_long(103, 90)
-
-  billed = bill(with_longest_taxi(each(103, Int.max_value())), records)
-  expect billed.parking.total == 0
-  expect billed.total == 2223.44
-}
-
-test "the time between stays has no limit, since it's billed as parking" {
-  var records = sample_visit()
-  _ = records.stands.remove(1)
-  expect bill(sample_tariff(), records).total == 2249.34
-}
-
-// The sample, with its stays in every order, and its runway times moved.
-fn each_visit_with_taxis(taxi_in: Duration, taxi_out: Duration) -> Visit {
-  var records = sample_visit()
-  records.arrival.runway_time = records.stands[0].on_blocks - taxi_in
-  records.departure.runway_time = records.stands[2].off_blocks + taxi_out
-  records.stands.swap(0, each(0..3))
-  records.stands.swap(1, each(1..3))
-  records
-}
-
-test "a taxi may take exactly as long as the limit" {
-  limit = each(0, 1, 90)
-  records = each_visit_with_taxis(limit * 1m, limit * 1m)
-  expect bill(with_longest_taxi(limit), records).total == 2249.34
-}
-
-test "a taxi out that's any longer is refused, with its minutes rounded up" {
-  limit = each(0, 90)
-  records = each_visit_with_taxis(0m, limit * 1m + each(1us, 1m))
-  expect bill(with_longest_taxi(limit), records) fails visit.Contradiction.taxi_out_too_long(
-    limit + 1,
-    limit,
-  )
-}
-
-test "a taxi in that's any longer is refused, and is named even if the taxi out is longer" {
-  limit = each(0, 90)
-  records = each_visit_with_taxis(limit * 1m + each(1us, 1m), each(0m, 72h))
-  expect bill(with_longest_taxi(limit), records) fails visit.Contradiction.taxi_in_too_long(
-    limit + 1,
-    limit,
-  )
-}
-
-test "any other contradiction is named before a long taxi" {
-  var records = sample_visit()
-  records.stands[2].on_blocks -= 1h
-  expect bill(with_longest_taxi(0), records) fails visit.Contradiction.stays_overlap("R72", "C12")
 }
 
 test "the printed times show a fraction of a second that begins a period" {

@@ -3,7 +3,8 @@ part of billing
 
 // True if an aircraft could have done what the records say, and neither taxi is too long.
 pub spec fn is_consistent(prices: Tariff, records: Visit) -> Bool {
-  visit.is_possible(records) and visit.taxis_within(records, prices.parking.max_taxi_minutes)
+  contradictions.is_possible(records)
+    and contradictions.taxis_within(records, prices.parking.max_taxi_minutes)
 }
 
 spec fn tonnes_owed(prices: Tariff, records: Visit) -> Tonnes {

@@ -1,9 +1,10 @@
 // Finds every visit that keeps a run from being billed, so that all can be mended in one go.
 import ./billing
+import ./contradictions { Contradiction }
 import ./matching { NameKey, name_key }
 import ./money { TooLarge }
 import ./tariff { Tariff }
-import ./visit { Contradiction, Name, Visit }
+import ./visit { Name, Visit }
 
 // A visit's position in the run's list.
 pub type Place = Int where it >= 1

@@ -36,6 +36,19 @@ pub spec fn is_shown(section: Section, stays: [Stay], tonnes: Tonnes, rates: Par
   section.bases() is [:parking(shown)] and describes(shown, stays, tonnes, rates)
 }
 
+// When the parking clock runs.
+pub data Span { from: Moment, until: Moment }
+
+pub fn span(stays: [Stay]) -> Span {
+  proved require stays.size > 0
+
+  claim spans(stays, result.from, result.until)
+
+  first = stays.min_by(stay => stay.on_blocks) else never
+  last = stays.max_by(stay => stay.off_blocks) else never
+  Span { from: first.on_blocks, until: last.off_blocks }
+}
+
 fn started_periods(minutes: Count, rates: ParkingRates) -> Count {
   if minutes <= rates.free_minutes { return 0 }
   (minutes - rates.free_minutes).ceil_div(rates.period_minutes)
@@ -46,13 +59,12 @@ fn measure(stays: [Stay], tonnes: Tonnes, rates: ParkingRates) -> Parking {
 
   claim describes(result, stays, tonnes, rates)
 
-  first = stays.min_by(stay => stay.on_blocks) else never
-  last = stays.max_by(stay => stay.off_blocks) else never
-  minutes = durations.started_minutes(last.off_blocks - first.on_blocks)
+  Span { from, until } = span(stays)
+  minutes = durations.started_minutes(until - from)
 
   Parking {
-    from: first.on_blocks,
-    until: last.off_blocks,
+    from,
+    until,
     minutes,
     free_minutes: rates.free_minutes,
     period_minutes: rates.period_minutes,

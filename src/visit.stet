@@ -1,7 +1,7 @@
 // What the billing office has gathered about one visit of one aircraft.
 import json { Json }
 import time
-import ./durations
+import ./contradictions { Contradiction }
 import ./money { Count }
 
 // Codes are compared as text, so each has only one spelling. Any other would miss its rebates.
@@ -39,6 +39,13 @@ pub data Visit {
 }
 
 pub Visit is Json
+
+// Other projects can call this without a tariff, so it leaves out the limit on a taxi.
+pub fn Visit.contradiction(self) -> Contradiction? {
+  claim (result is none) == contradictions.is_possible(self)
+
+  contradictions.find_impossible(self)
+}
 
 pub data Aircraft { registration: Name, max_takeoff_kg: Kilograms, noise: NoiseFigures? }
 
@@ -81,103 +88,3 @@ pub type BagTag = Text
 
 // The time that the aircraft spent on one stand. Between two stays, it was under tow.
 pub data Stay { stand: Name, on_blocks: Time, off_blocks: Time }
-
-// The ways in which a visit's records can disagree with each other.
-pub type Contradiction =
-  | departs_before_arrival
-  | no_stand
-  | stay_runs_backward(stand: Text)
-  | stay_outside_visit(stand: Text)
-  | stays_overlap(first: Text, second: Text)
-  | taxi_in_too_long(minutes: Count, limit: Count)
-  | taxi_out_too_long(minutes: Count, limit: Count)
-
-Contradiction is Shown {
-  fn text(self) -> LogLine {
-    match self {
-      :departs_before_arrival => "the take-off isn't after the landing"
-      :no_stand => "no stand is recorded"
-      :stay_runs_backward(stand) => "off-blocks is before on-blocks at stand {stand}"
-      :stay_outside_visit(stand) => "the stay at stand {stand} isn't between landing and take-off"
-      :stays_overlap(first, second) => "the stays at stands {first} and {second} overlap"
-      :taxi_in_too_long(minutes, limit) => "taxi in {explain_long_taxi(minutes, limit)}"
-      :taxi_out_too_long(minutes, limit) => "taxi out {explain_long_taxi(minutes, limit)}"
-    }
-  }
-}
-
-fn explain_long_taxi(minutes: Count, limit: Count) -> LogLine {
-  taken: LogLine = if minutes == 1 { "1 minute" } else { "{minutes} minutes" }
-  "took {taken} (limit {limit}): a stay may be missing"
-}
-
-expect explain_long_taxi(1, 0) == "took 1 minute (limit 0): a stay may be missing"
-
-// True if an aircraft could have done what the records say.
-pub spec fn is_possible(records: Visit) -> Bool {
-  landing = records.arrival.runway_time
-  takeoff = records.departure.runway_time
-  stays = records.stands
-  landing < takeoff
-    and stays.size > 0
-    and stays.all(stay => landing <= stay.on_blocks <= stay.off_blocks <= takeoff)
-    and every later in 0..stays.size {
-      every earlier in 0..later {
-        stays[earlier] != stays[later]
-          and (stays[earlier].off_blocks <= stays[later].on_blocks
-            or stays[later].off_blocks <= stays[earlier].on_blocks)
-      }
-    }
-}
-
-pub fn Visit.contradiction(self) -> Contradiction? {
-  claim (result is none) == is_possible(self)
-
-  if @departure.runway_time <= @arrival.runway_time { return :departs_before_arrival }
-  if @stands.is_empty() { return :no_stand }
-
-  for at, stay in @stands {
-    if stay.off_blocks < stay.on_blocks { return :stay_runs_backward(stay.stand) }
-    if stay.on_blocks < @arrival.runway_time or stay.off_blocks > @departure.runway_time {
-      return :stay_outside_visit(stay.stand)
-    }
-
-    // An aircraft uses only a few stands, so every pair can be compared.
-    if @stands[..at].first_where(other => other.overlaps(stay)) is some(other) {
-      return :stays_overlap(other.stand, stay.stand)
-    }
-  }
-
-  none
-}
-
-// A stay overlaps itself even if it took no time.
-fn Stay.overlaps(self, other: Stay) -> Bool {
-  self == other or (@on_blocks < other.off_blocks and other.on_blocks < @off_blocks)
-}
-
-// True if a stay begins within `limit` minutes of the landing, and one ends within that of the
-// take-off.
-pub spec fn taxis_within(records: Visit, limit: Int) -> Bool {
-  landing = records.arrival.runway_time
-  takeoff = records.departure.runway_time
-  records.stands.any(stay => (stay.on_blocks - landing).micros() <= limit * 60_000_000)
-    and records.stands.any(stay => (takeoff - stay.off_blocks).micros() <= limit * 60_000_000)
-}
-
-// Taxiing is free, so if the first or the last stay were missing, its parking would be lost.
-internal fn Visit.long_taxi(self, limit: Count) -> Contradiction? {
-  proved require @stands.size > 0
-
-  claim (result is none) == taxis_within(self, limit)
-
-  first = @stands.min_by(stay => stay.on_blocks) else never
-  taxi_in = durations.started_minutes(first.on_blocks - @arrival.runway_time)
-  if taxi_in > limit { return :taxi_in_too_long(taxi_in, limit) }
-
-  last = @stands.max_by(stay => stay.off_blocks) else never
-  taxi_out = durations.started_minutes(@departure.runway_time - last.off_blocks)
-  if taxi_out > limit { return :taxi_out_too_long(taxi_out, limit) }
-
-  none
-}

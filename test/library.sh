@@ -111,10 +111,12 @@ test "rebates can be checked for an overlap before they go in a tariff" {
 test "the two kinds of refusal can be told apart" {
   no_stand = Visit { ..small_visit(), stands: [] }
   expect turnaround.bill(small_tariff(), no_stand) fails Contradiction.no_stand
+  expect no_stand.contradiction() == :no_stand
 
   var slow = small_visit()
   slow.departure.runway_time += 2h
   expect turnaround.bill(small_tariff(), slow) fails Contradiction.taxi_out_too_long(120, 90)
+  expect slow.contradiction() is none
 
   too_dear = Tariff { ..small_tariff(), transfer_bag: 92_233_720_368_547_758 }
   expect turnaround.bill(too_dear, small_visit()) fails TooLarge {}
