@@ -1,4 +1,11 @@
-// Turns the baggage hall's scans into bags, and prices them.
+// Tells one visit's bags apart by their scans, and prices an invoice's bags.
+//
+// Bags are identified in two places, and each gives a `BagCounts`, which is priced here:
+// - `identify` serves a visit that's billed by itself, and sees only that visit's scans.
+// - `trace`, in src/tracing.stet, serves a run, and follows each tag through all of its flights.
+//
+// `trace` claims that they agree on a visit that shares no tag with another, so a change to either
+// rule that parts them fails that proof.
 //
 // A transferring bag is scanned on two aircraft, which are billed apart. So that it's billed once,
 // only the flight that takes it away pays for it.

@@ -1,10 +1,14 @@
 // Follows each tag through the flights of a run, to find its bags and who pays for each.
+//
+// A visit that's billed by itself has its bags found by `identify`, in src/bags.stet, which also
+// prices the counts from here. The last claim of `trace` proves that the two agree on a visit that
+// shares no tag with another.
 part tracing_rules, proofs/tracing
 
 import ./bags { BagCounts }
 import ./durations
 import ./money { Count }
-import ./visit { BagTag, Flight, Name, Visit }
+import ./visit { BagTag, Flight, Name, Scan, Visit }
 
 // A transferring bag that no flight of the run takes away, so that nobody pays for it.
 pub data UnmatchedBag { reference: Name, tag: BagTag }
@@ -91,19 +95,25 @@ fn sightings_by_tag(visits: [Visit]) -> List<Sighting> {
   sightings
 }
 
-// A flight's runway time, whether it's the arrival, and its visit. Flights sort by these.
-type Movement = (Moment, Bool, Size)
+// A landing or a take-off.
+data Movement { runway_time: Moment, is_arrival: Bool, visit: Size }
+
+// Flights sort by this. At the same time, take-offs come first, and then the lower reference.
+fn Movement.order(self) -> (Moment, Int, Size) {
+  takeoffs_first = if @is_arrival { 1 } else { 0 }
+  (@runway_time, takeoffs_first, @visit)
+}
 
 spec fn is_movement(movement: Movement, visits: [Visit]) -> Bool {
-  visits.get(movement.2) is some(records)
-    and movement.0
-      == if movement.1 { records.arrival.runway_time } else { records.departure.runway_time }
+  records = visits.get(movement.visit) else return false
+  flight = if movement.is_arrival { records.arrival } else { records.departure }
+  movement.runway_time == flight.runway_time
 }
 
 fn list_movements(visits: [Visit]) -> List<Movement> {
   claim every movement: Movement { result.has(movement) == is_movement(movement, visits) }
   claim every later in 0..result.size {
-    every earlier in 0..later { result[earlier] < result[later] }
+    every earlier in 0..later { result[earlier].order() < result[later].order() }
   }
 
   var movements = List<Movement>()
@@ -112,11 +122,12 @@ fn list_movements(visits: [Visit]) -> List<Movement> {
       every earlier in 0..later { movements[earlier] != movements[later] }
     }
 
-    movements.push((records.arrival.runway_time, true, at))
-    movements.push((records.departure.runway_time, false, at))
+    Visit { arrival, departure, .. } = records
+    movements.push(Movement { runway_time: arrival.runway_time, is_arrival: true, visit: at })
+    movements.push(Movement { runway_time: departure.runway_time, is_arrival: false, visit: at })
   }
 
-  movements.sort()
+  movements.sort_by(movement => movement.order())
   movements
 }
 
@@ -135,15 +146,16 @@ fn sightings_by_flight(visits: [Visit]) -> List<Sighting> {
 
   movements = list_movements(visits)
   var sightings = List<Sighting>()
-  for done, (_, is_arrival, at) in movements {
+  for done, movement in movements {
     invariant every seen: Sighting {
-      sightings.has(seen)
-        == (is_recorded(seen, visits)
-          and movements[..done].has((seen.runway_time, seen.is_arrival, seen.visit)))
+      Sighting { runway_time, is_arrival, .. } = seen
+      is_done = movements[..done].has(Movement { runway_time, is_arrival, visit: seen.visit })
+      sightings.has(seen) == (is_recorded(seen, visits) and is_done)
     }
 
-    flight = if is_arrival { visits[at].arrival } else { visits[at].departure }
-    sightings.append(sightings_on(flight, at, is_arrival))
+    records = visits[movement.visit]
+    flight = if movement.is_arrival { records.arrival } else { records.departure }
+    sightings.append(sightings_on(flight, movement.visit, movement.is_arrival))
   }
 
   sightings

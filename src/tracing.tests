@@ -1,5 +1,5 @@
 import ./samples { sample_visit, second_visit }
-import ./visit { Routing, Scan }
+import ./visit { Routing }
 
 fn scanned(routing: Routing) -> List<Scan> { [Scan { tag: "0000000007", routing }] }
 

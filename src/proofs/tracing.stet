@@ -58,7 +58,7 @@ proof fn charges_add_up(found: [[Sighting]]) {
 
 // The rest shows that a visit that shares no tag has the bags that it has alone.
 
-spec fn has_number(scans: [visit.Scan], number: Int) -> Bool {
+spec fn has_number(scans: [Scan], number: Int) -> Bool {
   scans.any(scan => value_of_digits(scan.tag, 10) == number)
 }
 
