@@ -16,7 +16,7 @@ pub type Reason =
   | contradiction(Contradiction)
   | too_large
   | same_reference(other: Place)
-  | same_aircraft(other: Place)
+  | same_aircraft(other: Place)  // at the same time, here and throughout this file
 
 Reason is Shown {
   fn text(self) -> LogLine {
@@ -33,22 +33,23 @@ Fault is Shown {
   fn text(self) -> LogLine { "visit {@place} ({@reference}): {@reason}" }
 }
 
-// Each lands before the other takes off.
-spec fn share_aircraft(a: Visit, b: Visit) -> Bool {
+// Their registrations match, and each lands before the other takes off.
+spec fn have_same_aircraft(a: Visit, b: Visit) -> Bool {
   name_key(a.aircraft.registration) == name_key(b.aircraft.registration)
     and a.arrival.runway_time < b.departure.runway_time
     and b.arrival.runway_time < a.departure.runway_time
 }
 
-spec fn has_namesake(visits: [Visit], at: Int) -> Bool {
+spec fn another_has_same_reference(visits: [Visit], at: Int) -> Bool {
   0 <= at < visits.size and any other in 0..visits.size {
     other != at and visits[other].reference == visits[at].reference
   }
 }
 
-spec fn has_clash(visits: [Visit], at: Int) -> Bool {
-  0 <= at < visits.size
-    and any other in 0..visits.size { other != at and share_aircraft(visits[at], visits[other]) }
+spec fn another_has_same_aircraft(visits: [Visit], at: Int) -> Bool {
+  0 <= at < visits.size and any other in 0..visits.size {
+    other != at and have_same_aircraft(visits[at], visits[other])
+  }
 }
 
 pub spec fn have_own_references(visits: [Visit]) -> Bool {
@@ -62,8 +63,8 @@ pub fn find(prices: Tariff, visits: [Visit]) -> List<Fault> {
   claim every at, records in visits {
     result.any(fault => fault.place == at + 1)
       == (not (billing.bill(prices, records) succeeds)
-        or has_namesake(visits, at)
-        or has_clash(visits, at))
+        or another_has_same_reference(visits, at)
+        or another_has_same_aircraft(visits, at))
   }
 
   claim every fault in result {
@@ -76,8 +77,8 @@ pub fn find(prices: Tariff, visits: [Visit]) -> List<Fault> {
     every records in visits { billing.is_consistent(prices, records) }
   }
 
-  namesakes = find_namesakes(visits)
-  clashes = find_clashes(visits)
+  same_reference = find_same_reference(visits)
+  same_aircraft = find_same_aircraft(visits)
 
   var found = List<Fault>()
   for at, records in visits {
@@ -86,8 +87,8 @@ pub fn find(prices: Tariff, visits: [Visit]) -> List<Fault> {
     }
 
     reason = refusal_alone(prices, records)
-      else namesakes[at].map(other => Reason.same_reference(other + 1))
-      else clashes[at].map(other => Reason.same_aircraft(other + 1))
+      else same_reference[at].map(other => Reason.same_reference(other + 1))
+      else same_aircraft[at].map(other => Reason.same_aircraft(other + 1))
       else continue
     found.push(Fault { place: at + 1, reference: records.reference, reason })
   }
@@ -111,9 +112,11 @@ fn refusal_alone(prices: Tariff, records: Visit) -> Reason? {
 }
 
 // For each visit, the index of another with its reference.
-fn find_namesakes(visits: [Visit]) -> List<Size?> {
+fn find_same_reference(visits: [Visit]) -> List<Size?> {
   claim result.size == visits.size
-  claim every at, other in result { (other is not none) == has_namesake(visits, at) }
+  claim every at, other in result {
+    (other is not none) == another_has_same_reference(visits, at)
+  }
 
   var others = List<Size?>.filled(visits.size, none), first_uses = Map<Text, Size>()
   for at, records in visits {
@@ -126,8 +129,8 @@ fn find_namesakes(visits: [Visit]) -> List<Size?> {
         and (first == done or (others[done] is not none and others[first] is not none))
     }
 
-    invariant every one, namesake in others {
-      if namesake is some(other) {
+    invariant every one, found in others {
+      if found is some(other) {
         other < visits.size and other != one and visits[other].reference == visits[one].reference
       }
     }
@@ -155,17 +158,17 @@ fn Presence.new(at: Size, records: Visit) -> Presence {
   }
 }
 
-// A visit whose times run backward clashes only with those that land before its take-off.
+// If a visit's times run backward, only those that land before its take-off can have its aircraft.
 fn Presence.start(self) -> Moment { min(@landing, @takeoff) }
 
-fn Presence.clashes(self, other: Presence) -> Bool {
+fn Presence.has_same_aircraft(self, other: Presence) -> Bool {
   @aircraft == other.aircraft and @landing < other.takeoff and other.landing < @takeoff
 }
 
 // For each visit, the index of another that has its aircraft at the same time.
-fn find_clashes(visits: [Visit]) -> List<Size?> {
+fn find_same_aircraft(visits: [Visit]) -> List<Size?> {
   claim result.size == visits.size
-  claim every at, other in result { (other is not none) == has_clash(visits, at) }
+  claim every at, other in result { (other is not none) == another_has_same_aircraft(visits, at) }
 
   var by_start = List.filled_by(visits.size, at => Presence(at, visits[at]))
   spec presences = by_start
@@ -176,19 +179,19 @@ fn find_clashes(visits: [Visit]) -> List<Size?> {
   // These steps carry what the sweep found among the sorted presences back to the visits.
   prove every a in 0..visits.size {
     every b in 0..visits.size {
-      presences[a].clashes(presences[b]) == share_aircraft(visits[a], visits[b])
+      presences[a].has_same_aircraft(presences[b]) == have_same_aircraft(visits[a], visits[b])
     }
   }
 
   prove every a in presences {
     every b in presences {
-      if a.visit != b.visit and a.clashes(b) { others[a.visit] is not none }
+      if a.visit != b.visit and a.has_same_aircraft(b) { others[a.visit] is not none }
     }
   }
 
   prove every a in presences {
     if others[a.visit] is not none {
-      any b in presences { a.visit != b.visit and a.clashes(b) }
+      any b in presences { a.visit != b.visit and a.has_same_aircraft(b) }
     }
   }
 
@@ -208,7 +211,8 @@ fn sweep(by_start: [Presence]) -> List<Size?> {
 
   claim result.size == by_start.size
   claim every a in by_start {
-    (result[a.visit] is not none) == any b in by_start { a.visit != b.visit and a.clashes(b) }
+    (result[a.visit] is not none)
+      == any b in by_start { a.visit != b.visit and a.has_same_aircraft(b) }
   }
 
   var others = List<Size?>.filled(by_start.size, none), last_to_leave = Map<NameKey, Size>()
@@ -224,19 +228,21 @@ fn sweep(by_start: [Presence]) -> List<Size?> {
 
     invariant every a in 0..at {
       every b in 0..at {
-        if a != b and by_start[a].clashes(by_start[b]) { others[by_start[a].visit] is not none }
+        if a != b and by_start[a].has_same_aircraft(by_start[b]) {
+          others[by_start[a].visit] is not none
+        }
       }
     }
 
     invariant every a in by_start {
       if others[a.visit] is not none {
-        any b in by_start { a.visit != b.visit and a.clashes(b) }
+        any b in by_start { a.visit != b.visit and a.has_same_aircraft(b) }
       }
     }
 
     if last_to_leave.get(presence.aircraft) is some(last) {
       other = by_start[last]
-      if presence.clashes(other) {
+      if presence.has_same_aircraft(other) {
         others[presence.visit] = other.visit
         others[other.visit] = presence.visit
       }

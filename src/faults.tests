@@ -28,7 +28,7 @@ test "an aircraft may land just as it took off, but no sooner" {
   expect reasons([sample_visit(), registered("PH-BXA", 435m - 1us)]).size == 2
 }
 
-test "only exactly the same reference is a repeat" {
+test "a reference is the same only if it's written exactly the same" {
   first = Visit { ..sample_visit(), reference: "A-1" }
   expect reasons([first, Visit { ..second_visit(), reference: "A-1" }])
     == [(1, :same_reference(2)), (2, :same_reference(1))]
@@ -78,20 +78,20 @@ test "the faults are those that comparing every pair finds" (sketches: List<Sket
   var found = find(sample_tariff(), visits).reversed()
 
   for at, one in sketches {
-    var repeats = List<Reason>(), clashes = List<Reason>()
+    var same_reference = List<Reason>(), same_aircraft = List<Reason>()
     for other_at, other in sketches {
       if other_at == at { continue }
       if one.reference is not none and one.reference == other.reference {
-        repeats.push(:same_reference(other_at + 1))
+        same_reference.push(:same_reference(other_at + 1))
       }
 
       is_at_once = one.landing < other.takeoff and other.landing < one.takeoff
       if is_at_once and one.is_other_aircraft == other.is_other_aircraft {
-        clashes.push(:same_aircraft(other_at + 1))
+        same_aircraft.push(:same_aircraft(other_at + 1))
       }
     }
 
-    var allowed = if repeats.is_empty() { clashes } else { repeats }
+    var allowed = if same_reference.is_empty() { same_aircraft } else { same_reference }
     if one.takeoff <= one.landing { allowed = [:contradiction(:departs_before_arrival)] }
     if allowed.is_empty() { continue }
 

@@ -78,7 +78,7 @@ internal fn FlightBill.new(
   take passengers: Section,
   take bags: Section,
 ) -> FlightBill {
-  total = money.add(money.add(runway.total, passengers.total), bags.total)
+  total = money.add_three(runway.total, passengers.total, bags.total)
   FlightBill {
     number: flight.number,
     airport: flight.airport,
@@ -126,6 +126,6 @@ internal fn Invoice.new(
       and result.parking == old parking
   }
 
-  total = money.add(money.add(arrival.total, departure.total), parking.total)
+  total = money.add_three(arrival.total, departure.total, parking.total)
   Invoice { heading, arrival, departure, parking, total }
 }

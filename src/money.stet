@@ -21,6 +21,8 @@ pub fn add(a: Euro, b: Euro) -> Euro {
   a.checked_add(b) else fail TooLarge {}
 }
 
+pub fn add_three(a: Euro, b: Euro, c: Euro) -> Euro { add(add(a, b), c) }
+
 pub fn times(price: Price, count: Count) -> Price {
   claim succeeds == fits(price.units * count)
   claim if succeeds { result.units == price.units * count }

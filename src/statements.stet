@@ -86,10 +86,7 @@ pub spec fn are_by_takeoff(invoices: [Invoice]) -> Bool {
 }
 
 // Fails with `money.TooLarge` if a sum doesn't fit.
-internal fn by_airline(
-  take invoices: List<Invoice>,
-  offered: VolumeTerms? = none,
-) -> List<Statement> {
+internal fn by_airline(take invoices: List<Invoice>, offered: VolumeTerms?) -> List<Statement> {
   proved require every billed in invoices { billed.departure.runway_time is not none }
 
   claim if succeeds {
@@ -175,12 +172,13 @@ fn Statement.add(edit self, take billed: Invoice) {
   claim if succeeds { identical(@invoices, old @invoices + [old billed]) }
 
   Invoice { arrival, departure, .. } = billed
-  runway = plus_both(@runway, arrival.runway.charged, departure.runway.charged)
-  passengers = plus_both(@passengers, arrival.passengers.charged, departure.passengers.charged)
-  bags = plus_both(@bags, arrival.bags.charged, departure.bags.charged)
+  runway = money.add_three(@runway, arrival.runway.charged, departure.runway.charged)
+  passengers =
+    money.add_three(@passengers, arrival.passengers.charged, departure.passengers.charged)
+  bags = money.add_three(@bags, arrival.bags.charged, departure.bags.charged)
   parking = money.add(@parking, billed.parking.charged)
   rebates = money.add(
-    plus_both(@rebates, rebates_on(arrival), rebates_on(departure)),
+    money.add_three(@rebates, rebates_on(arrival), rebates_on(departure)),
     rebated(billed.parking),
   )
   total = money.add(@total, billed.total)
@@ -208,14 +206,10 @@ fn Statement.grant_volume_rebate(edit self, terms: VolumeTerms) {
   @volume_rebate = rebate
 }
 
-fn plus_both(sum: Euro, first: Euro, second: Euro) -> Euro {
-  money.add(money.add(sum, first), second)
-}
-
 fn rebated(section: Section) -> Euro { section.total - section.charged }
 
 fn rebates_on(flight: FlightBill) -> Euro {
-  plus_both(rebated(flight.runway), rebated(flight.passengers), rebated(flight.bags))
+  money.add_three(rebated(flight.runway), rebated(flight.passengers), rebated(flight.bags))
 }
 
 pub data StatementRow {

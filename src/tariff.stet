@@ -19,6 +19,8 @@ pub data Tariff {
   volume_rebate: VolumeTerms? = none,
 }
 
+// A volume rebate is either given in full or left out. This refuses a null there, which would
+// silently bill without the rebate. It doesn't reach inner records, so `min_margin` may be null.
 pub Tariff is Json { null_is_none = false }
 
 // Arrivals and departures each have their own rates.
