@@ -1,6 +1,5 @@
+import ./samples { scan }
 import ./visit { Routing }
-
-fn scan(routing: Routing) -> Scan { Scan { tag: "0074000001", routing } }
 
 // Arriving local, onward, departing local and departing transfer.
 fn counts(inbound: [Scan], outbound: [Scan]) -> [Int; 4] {

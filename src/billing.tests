@@ -1,7 +1,7 @@
 import ./money
 import ./printing
-import ./samples { sample_tariff, sample_visit }
-import ./visit { Routing, Scan }
+import ./samples { sample_tariff, sample_visit, scan }
+import ./visit { Routing }
 
 test "arrival and departure are priced separately" {
   billed = bill(sample_tariff(), sample_visit())
@@ -60,13 +60,9 @@ test "the printed times show a fraction of a second that begins a period" {
 // What one more bag adds to two invoices, if the first aircraft brings it and the second takes it.
 fn cost_of_changing_aircraft(inbound: [Routing], outbound: [Routing]) -> (money.Euro, money.Euro) {
   var first = sample_visit(), second = sample_visit()
-  for routing in inbound {
-    first.arrival.bag_scans.push(Scan { tag: "0074999999", routing })
-  }
+  for routing in inbound { first.arrival.bag_scans.push(scan(routing)) }
 
-  for routing in outbound {
-    second.departure.bag_scans.push(Scan { tag: "0074999999", routing })
-  }
+  for routing in outbound { second.departure.bag_scans.push(scan(routing)) }
 
   without = bill(sample_tariff(), sample_visit()).total
   (bill(sample_tariff(), first).total - without, bill(sample_tariff(), second).total - without)
@@ -93,11 +89,10 @@ test "a transfer that no inbound scan shows is billed on both invoices" {
 }
 
 test "a transfer that's also scanned for the first aircraft's departure is billed on both invoices" {
-  scan = Scan { tag: "0074999999", routing: :transfer }
   var first = sample_visit(), second = sample_visit()
-  first.arrival.bag_scans.push(scan)
-  first.departure.bag_scans.push(scan)
-  second.departure.bag_scans.push(scan)
+  first.arrival.bag_scans.push(scan(:transfer))
+  first.departure.bag_scans.push(scan(:transfer))
+  second.departure.bag_scans.push(scan(:transfer))
 
   without = bill(sample_tariff(), sample_visit()).total
   expect bill(sample_tariff(), each(first, second)).total - without == 3.20

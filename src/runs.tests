@@ -1,10 +1,6 @@
 import ./printing
-import ./samples { sample_after, sample_tariff, sample_visit, second_visit }
+import ./samples { sample_after, sample_tariff, sample_visit, scan, second_visit }
 import ./tariff { RouteRebate }
-import ./visit { BagTag, Scan }
-
-fn local(tag: BagTag) -> Scan { Scan { tag, routing: :local } }
-fn transfer(tag: BagTag) -> Scan { Scan { tag, routing: :transfer } }
 
 fn with_sample(second: Visit) -> Run { bill(sample_tariff(), [sample_visit(), second]) }
 
@@ -40,7 +36,10 @@ test "an empty run comes to nothing" {
 }
 
 fn changing_aircraft() -> List<Visit> {
-  [sample_visit(), second_visit(outbound: [transfer("0074310001"), local("0074310003")])]
+  [
+    sample_visit(),
+    second_visit(outbound: [scan(:transfer, "0074310001"), scan(:local, "0074310003")]),
+  ]
 }
 
 test "bags that change aircraft within the window are billed to the departure" {
@@ -84,7 +83,7 @@ test "the window is two days if the tariff leaves it out" {
 }
 
 fn taking_offloaded(later: Duration) -> Visit {
-  second_visit(later, outbound: [local("0074520001"), local("0006880417")])
+  second_visit(later, outbound: [scan(:local, "0074520001"), scan(:local, "0006880417")])
 }
 
 test "offloaded bags are billed to the later departure, or at a tie to the higher reference" {
@@ -110,7 +109,7 @@ test "a rebate on bags applies to what the flight pays in the run" {
 }
 
 test "a local bag that's on two arrivals is billed to the later one" {
-  run = with_sample(second_visit(inbound: [local("0074310002")]))
+  run = with_sample(second_visit(inbound: [scan(:local, "0074310002")]))
   expect bag_lines(run.sample())[..3]
     == ["1 local x 0.85", "1 transfer, billed to the onward flight", "1 billed to a later flight"]
   expect run.totals() == (2248.49, 3269.29)
@@ -118,14 +117,14 @@ test "a local bag that's on two arrivals is billed to the later one" {
 
 test "of two flights at one time, the higher reference by character code pays" {
   (low, high) = each(("10", "9"), ("Z", "a"), ("1", "1 "))
-  second = Visit { ..second_visit(0h, [local("0074310002")]), reference: high }
+  second = Visit { ..second_visit(0h, [scan(:local, "0074310002")]), reference: high }
   run = bill(sample_tariff(), [second, Visit { ..sample_visit(), reference: low }])
   expect bag_lines(run.sample())[2] == "1 billed to a later flight"
   expect run.totals() == (2248.49, 3269.29)
 }
 
 test "a tag that lands after it took off is a new bag" {
-  expect with_sample(second_visit(8h, [local("0074520001")])).totals() == (2249.34, 3269.29)
+  expect with_sample(second_visit(8h, [scan(:local, "0074520001")])).totals() == (2249.34, 3269.29)
 }
 
 test "an aircraft can't be on two visits at once, but may land as it takes off" {
@@ -153,7 +152,7 @@ test "an amount that's too large only in the run refuses it" {
   prices.arrival.minimum_charge = 50_000_000_000_000_000
   expect bill(prices, [sample_visit(), second_visit()]) fails money.TooLarge {}
 
-  scans = [local("0074000001"), local("0074000002")]
+  scans = [scan(:local, "0074000001"), scan(:local, "0074000002")]
   brought = Visit { ..second_visit(-8h, inbound: scans), reference: "1" }
   dear_transfers = Tariff { ..sample_tariff(), transfer_bag: 50_000_000_000_000_000 }
   expect bill(dear_transfers, [brought, second_visit(outbound: scans)]) fails money.TooLarge {}

@@ -2,7 +2,7 @@
 import json
 import time
 import ./tariff { Tariff }
-import ./visit { Scan, Visit }
+import ./visit { BagTag, Routing, Scan, Visit }
 
 pub const tariff_json: Str = embed "../examples/tariff.json"
 pub const visit_json: Str = embed "../examples/visit.json"
@@ -15,6 +15,9 @@ pub fn sample_tariff() -> Tariff { json.decode_strict<Tariff>(tariff_json) }
 pub fn sample_visit() -> Visit { json.decode_strict<Visit>(visit_json) }
 
 pub fn moment(text: Str) -> Moment { time.parse(text) else panic("that's a time") }
+
+// The sample has no bag with the default tag.
+pub fn scan(routing: Routing, tag: BagTag = "0000000007") -> Scan { Scan { tag, routing } }
 
 // The sample, with every time moved.
 pub fn sample_after(later: Duration) -> Visit {
