@@ -1,18 +1,17 @@
 #!/usr/bin/env python3
 """Bills months of 20,000 visits with 300 scans each, with the built program, $PROGRAM."""
 import json
-import os
 import random
-import subprocess
 from datetime import datetime, timedelta
 from decimal import Decimal
 from pathlib import Path
 
+from program import EXAMPLES, example, turnaround
+
 VISITS, SCANS_PER_FLIGHT = 20_000, 150
 WITHOUT_BAGS, TRANSFER = Decimal("3268.44"), Decimal("3.20")
 
-examples = Path(__file__).parent.parent / "examples"
-sample = (examples / "visit.json").read_text()
+sample = example("visit.json")
 
 
 def visit(n, later, registration, inbound, outbound):
@@ -31,11 +30,10 @@ def visit(n, later, registration, inbound, outbound):
     return json.dumps(records)
 
 
-def bill(nth_visit, *options, tariff=examples / "tariff.json"):
+def bill(nth_visit, *options, tariff=EXAMPLES / "tariff.json"):
     order = random.Random(1).sample(range(VISITS), VISITS)
     Path("visits.json").write_text("[" + ",".join(map(nth_visit, order)) + "]")
-    command = [os.environ["PROGRAM"], *options, "--run", tariff, "visits.json"]
-    return subprocess.run(command, capture_output=True, text=True, timeout=60)
+    return turnaround(*options, "--run", tariff, "visits.json")
 
 
 def load(n):
@@ -51,7 +49,7 @@ assert [bag["reference"] for bag in run["unmatched_bags"]] == ["000000"] * SCANS
 
 # Each of the ten airlines has 2,000 visits, and earns a volume rebate on all but 100 of them.
 terms = '"volume_rebate": {"after_visits": 100, "per_visit": 150.00},'
-Path("busy.json").write_text((examples / "tariff.json").read_text().replace("{", "{" + terms, 1))
+Path("busy.json").write_text(example("tariff.json").replace("{", "{" + terms, 1))
 outcome = bill(lambda n: visit(n, 0, f"PH-{n}", [], []), tariff="busy.json")
 assert outcome.stdout.count(" 1,900 visits x 150.00 ") == 10
 assert outcome.stdout.endswith(f" {VISITS * WITHOUT_BAGS - 10 * 1900 * 150:,}\n")

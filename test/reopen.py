@@ -1,11 +1,12 @@
 #!/usr/bin/env python3
 """Builds and releases another project, which reopens what the built program, $PROGRAM, wrote."""
-import os
 import re
 import subprocess
 import tempfile
 from itertools import product
 from pathlib import Path
+
+from program import PROJECT, example, output_of
 
 READER = """\
 import io
@@ -41,8 +42,6 @@ fn main() -> u8 {
 }
 """
 
-library = Path(__file__).resolve().parent.parent
-examples = {file.name: file.read_text() for file in (library / "examples").iterdir()}
 caller = tempfile.TemporaryDirectory()
 
 
@@ -53,8 +52,7 @@ def stet(*arguments):
 def bill(tariff, visits, *options):
     Path("tariff.json").write_text(tariff)
     Path("visits.json").write_text(visits)
-    command = [os.environ["PROGRAM"], "--json", *options, "tariff.json", "visits.json"]
-    return subprocess.check_output(command, encoding="utf-8", timeout=60)
+    return output_of("--json", *options, "tariff.json", "visits.json")
 
 
 def reopen(what, saved):
@@ -63,19 +61,19 @@ def reopen(what, saved):
 
 
 # A reader is only built for a type that's read, so the caller has a field of each that's exported.
-types = re.findall(r"^pub type (\w+)", (library / "turnaround.stet").read_text(), re.MULTILINE)
+types = re.findall(r"^pub type (\w+)", (PROJECT / "turnaround.stet").read_text(), re.MULTILINE)
 without_json = {"Contradiction", "TooLarge", "Refused", "Fault", "Reason"}
 fields = ", ".join(f"a_{name.lower()}: turnaround.{name}?" for name in types if name not in without_json)
 
 stet("new", ".", "tool", "empty")
-stet("add", library, "airport/turnaround")
+stet("add", PROJECT, "airport/turnaround")
 Path(caller.name, "src/main.stet").write_text(READER.replace("FIELDS", fields))
 stet("build")
 stet("release")
 
-assert reopen("invoice", examples["invoice.json"]) == examples["invoice.txt"]
-assert reopen("invoice", examples["invoice.json"].replace("303.40", "303.41", 1)) == "refused"
-assert reopen("run", bill(examples["tariff.json"], examples["visits.json"], "--run")) == examples["run.txt"]
+assert reopen("invoice", example("invoice.json")) == example("invoice.txt")
+assert reopen("invoice", example("invoice.json").replace("303.40", "303.41", 1)) == "refused"
+assert reopen("run", bill(example("tariff.json"), example("visits.json"), "--run")) == example("run.txt")
 assert reopen("every type", '{"a_count": 1}') == '[{"a_count":1},{"a_count":1}]'
 
 LARGEST = 2**63 - 1
@@ -96,7 +94,7 @@ for changes in [
     {"2027-04": "9999-04", ":00+": ":00.000001+"},
     {"PH-BXA": r'\u0000\t\u2011\ud83d\ude00\\\"{,'},
 ]:
-    inputs = [examples[name] for name in ("tariff.json", "visit.json", "visits.json")]
+    inputs = [example(name) for name in ("tariff.json", "visit.json", "visits.json")]
     for before, after in changes.items():
         assert any(before in text for text in inputs), before
         inputs = [text.replace(before, after) for text in inputs]

@@ -2,12 +2,12 @@
 """Gives the built program, $PROGRAM, files of over 1 GiB, both whole and broken."""
 import atexit
 import os
-import subprocess
 from pathlib import Path
 
-examples = Path(__file__).parent.parent / "examples"
-visit = (examples / "visit.json").read_bytes()
-RUN = ["--run", examples / "tariff.json", "huge.json"]
+from program import EXAMPLES, example, turnaround
+
+visit = example("visit.json").encode()
+RUN = ["--run", EXAMPLES / "tariff.json", "huge.json"]
 
 # Writing the spaces is slow, so only what's before and after them changes between cases.
 SPACES_START, SPACES = len(visit) + 1, 1_100_000_000
@@ -23,7 +23,7 @@ def bill(before, after, arguments=RUN):
         file.write(after)
         file.truncate()
 
-    return subprocess.run([os.environ["PROGRAM"], *arguments], capture_output=True, text=True, timeout=60)
+    return turnaround(*arguments)
 
 
 def expect_invalid(outcome, what="visits", reason="must be JSON in UTF-8, but is malformed or cut short"):
@@ -38,8 +38,8 @@ expect_invalid(bill(b"[" + visit, b""))
 expect_invalid(bill(b"[" + visit, b",]"))
 expect_invalid(bill(b"[" + visit, b"]]"))
 expect_invalid(bill(b"[" + visit.replace(b"PH-", b"PH\xad"), b"]"))
-expect_invalid(bill(b"{", b"", [examples / "tariff.json", "huge.json"]), "visit")
-expect_invalid(bill(b"{", b"", ["huge.json", examples / "visit.json"]), "tariff")
+expect_invalid(bill(b"{", b"", [EXAMPLES / "tariff.json", "huge.json"]), "visit")
+expect_invalid(bill(b"{", b"", ["huge.json", EXAMPLES / "visit.json"]), "tariff")
 
 # A wrong value is still refused by name.
 too_light = '"[0].aircraft.max_takeoff_kg": must be at least 600'

@@ -1,16 +1,15 @@
 #!/usr/bin/env python3
 """Bills a visit under a tariff, both far larger than any real one, with the built program, $PROGRAM."""
 import json
-import os
-import subprocess
 from datetime import datetime, timedelta
 from decimal import Decimal
 from pathlib import Path
 
+from program import example, output_of
+
 BAGS, SCANS_PER_BAG, STANDS, REBATES = 200_000, 5, 5000, 200_000
 
-examples = Path(__file__).parent.parent / "examples"
-visit = json.loads((examples / "visit.json").read_text())
+visit = json.loads(example("visit.json"))
 landing = datetime.fromisoformat(visit["arrival"]["runway_time"])
 
 
@@ -32,13 +31,12 @@ visit["departure"]["runway_time"] = after(STANDS * 60)
 Path("visit.json").write_text(json.dumps(visit))
 
 # One rebate is listed again for each day, latest first, so the departure earns it once.
-tariff = json.loads((examples / "tariff.json").read_text())
+tariff = json.loads(example("tariff.json"))
 days = [str(landing.date() + timedelta(days=n)) for n in reversed(range(REBATES))]
 tariff["new_routes"] = [tariff["new_routes"][1] | {"first_day": day, "last_day": day} for day in days]
 Path("tariff.json").write_text(json.dumps(tariff))
 
-command = [os.environ["PROGRAM"], "--json", "tariff.json", "visit.json"]
-invoice = json.loads(subprocess.check_output(command, timeout=60), parse_float=Decimal)
+invoice = json.loads(output_of("--json", "tariff.json", "visit.json"), parse_float=Decimal)
 
 assert invoice["departure"]["bags"]["total"] == BAGS * Decimal("3.20")
 assert invoice["parking"]["total"] == (STANDS - 6) * 74 * Decimal("0.35")

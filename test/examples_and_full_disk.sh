@@ -1,5 +1,6 @@
 #!/bin/sh
-# Runs the built program, $PROGRAM, on the files in examples/.
+# Runs the built program, $PROGRAM, on the files in examples/, and again with its output going to a
+# full disk.
 set -eu
 examples=$(dirname "$0")/../examples
 
