@@ -23,13 +23,12 @@ None.
 - The minutes parked are rounded up.
 - Noise figures come as all three points or not at all.
 - A taxi that's too long is reported only if there's no other contradiction, and the taxi in if both are. The message gives its minutes, rounded up, and the limit, and says that a stay may be missing.
-- Rebates are taken in the tariff's order. A percentage is of the charges before any rebate, and `per_passenger` counts local and transferring passengers alike.
+- A rebate's percentage is of the charges before any rebate, and `per_passenger` counts local and transferring passengers alike.
 - Passenger, bag and parking lines are shown even when they come to nothing, and so is an earned rebate with nothing left to apply to.
 - An arrival's "billed to the onward flight" counts its transferring bags that this visit's departure doesn't have, unmatched ones included. That goes by the bag and not the tag, so a bag counts there if the departure has its tag as a new bag.
 - "Billed to a later flight" is a flight's last bag line, and is left out when there are none. Its `type` in the JSON is `later_bags`.
 - A visit with several faults gets the first of these reasons: why it would be refused alone, a repeated reference, its aircraft being on another visit. The last two give the place of one such other visit.
 - A visit that would be refused alone is still compared with the others, by its reference and its runway times as they're given, even if they run backward.
-- A letter with an accent is ignored in a match, like any other character outside A to Z and 0 to 9. So "Malmö" matches "Malm" and not "Malmo", and two names with no such letter or digit at all match each other.
 - If no visit is at fault, but a sum, or an invoice with the run's bags, is too large to bill, the run is refused with exit 1 and one line that names no visit.
 - A tag is listed as unmatched once for each bag that's unmatched under it. A run with none says so.
 - A visit with no runway charges left still counts toward `after_visits`, or among the visits that earned a volume rebate.
